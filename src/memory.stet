@@ -1,0 +1,49 @@
+// The scale's whole memory, as a dump gives it.
+import ./page { Body, Content, Header, page_size }
+
+pub const bank_size = 256
+pub const slot_count = 4 * bank_size
+pub const dump_size = slot_count * page_size
+
+// A page's place in the memory. Users see it as the page's number.
+pub type Slot = Int where 0 <= it < slot_count
+
+pub data Memory { contents: List<Content> } where contents.size == slot_count
+
+// If the dump was cut short, the pages that it lacks are unreadable and not blank, since any of
+// them may have been written.
+pub fn Memory.read(dump: [u8]) -> Memory {
+  require dump.size <= dump_size
+
+  Memory {
+    contents: List.filled_by(slot_count, slot => {
+      bytes = dump.slice(slot * page_size, (slot + 1) * page_size) else return :unreadable
+      page.decode(bytes)
+    }),
+  }
+}
+
+pub fn Memory.header(self, slot: Slot) -> Header? {
+  if @contents[slot] is :written(written) { written.header } else { none }
+}
+
+// Returns none unless the page is intact.
+pub fn Memory.body(self, slot: Slot) -> read Body? {
+  :written(written) = @contents[slot] else return none
+  written.body
+}
+
+// Each erase raises the mark, so the highest is the current one.
+pub fn Memory.current_generation(self) -> u16? {
+  claim every slot in 0..slot_count {
+    if @header(slot) is some(header) { result is some(current) and header.generation <= current }
+  }
+
+  var highest: u16? = none
+  for slot in 0..slot_count {
+    header = @header(slot) else continue
+    highest = max(highest else header.generation, header.generation)
+  }
+
+  highest
+}
