@@ -1,0 +1,84 @@
+// Strings the certain joins together into chains of pages.
+import ./joins
+import ./memory { Memory, Slot, slot_count }
+
+pub spec fn is_chain(memory: Memory, slots: [Slot]) -> Bool {
+  slots.size > 0
+    and memory.header(slots[0]) is not none
+    and every i in 1..slots.size { joins.is_certain(memory, slots[i - 1], slots[i]) }
+}
+
+pub spec fn times_in(slots: [Slot], slot: Int) -> Int { slots.count(each => each == slot) }
+
+// Puts each page that has a readable header into exactly one chain.
+pub fn rebuild(memory: Memory) -> List<List<Slot>> {
+  claim every chain in result { is_chain(memory, chain) }
+  claim every slot in 0..slot_count {
+    result.sum(chain => times_in(chain, slot)) == if memory.header(slot) is none { 0 } else { 1 }
+  }
+
+  var has_predecessor = List.filled(slot_count, false)
+  for slot in 0..slot_count {
+    if joins.successor(memory, slot) is some(after) { has_predecessor[after] = true }
+  }
+
+  var chains = List<List<Slot>>(), is_placed = List.filled(slot_count, false)
+  for start in 0..slot_count {
+    invariant is_placed.size == slot_count and every chain in chains { is_chain(memory, chain) }
+    invariant every slot in 0..slot_count {
+      chains.sum(chain => times_in(chain, slot)) == Int(is_placed[slot])
+        and (memory.header(slot) is not none or not is_placed[slot])
+    }
+
+    if memory.header(start) is none or has_predecessor[start] or is_placed[start] { continue }
+    chains.push(follow(memory, start, edit is_placed))
+  }
+
+  // The pages that are left link to each other in a loop, which the wrapping counter allows. One of
+  // those joins has to be false, and nothing says which, so none of them is made.
+  for left in 0..slot_count {
+    invariant every chain in chains { is_chain(memory, chain) }
+    invariant every slot in 0..slot_count {
+      chains.sum(chain => times_in(chain, slot))
+        == Int(is_placed[slot] or (slot < left and memory.header(slot) is not none))
+    }
+
+    if memory.header(left) is not none and not is_placed[left] { chains.push([left]) }
+  }
+
+  chains
+}
+
+fn follow(memory: Memory, start: Slot, edit is_placed: List<Bool>) -> List<Slot> {
+  require is_placed.size == slot_count, not is_placed[start], memory.header(start) is not none
+  claim is_chain(memory, result) and is_placed.size == slot_count
+  claim every slot in 0..slot_count {
+    Int(is_placed[slot]) == Int((old is_placed)[slot]) + times_in(result, slot)
+      and (memory.header(slot) is not none or times_in(result, slot) == 0)
+  }
+
+  var chain: List<Slot> = [start], last = start
+  is_placed[start] = true
+  while joins.successor(memory, last) is some(next) and not is_placed[next] {
+    invariant is_chain(memory, chain) and chain.last() == last and is_placed.size == slot_count
+    invariant every slot in 0..slot_count {
+      Int(is_placed[slot]) == Int((old is_placed)[slot]) + times_in(chain, slot)
+        and (memory.header(slot) is not none or times_in(chain, slot) == 0)
+    }
+
+    chain.push(next)
+    is_placed[next] = true
+    last = next
+  }
+
+  chain
+}
+
+pub proof fn has_one_generation(memory: Memory, slots: [Slot]) {
+  require is_chain(memory, slots)
+  claim every slot in slots {
+    memory.header(slot)?.generation == memory.header(slots[0])?.generation
+  }
+
+  if slots.size > 1 { has_one_generation(memory, slots[..slots.size - 1]) }
+}
