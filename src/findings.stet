@@ -1,0 +1,66 @@
+// Reads the records off a chain. This is the only place where bytes from two pages are put
+// together.
+import ./chains
+import ./joins
+import ./memory { Memory, Slot }
+
+// A whole record. It straddles a join if it begins and ends on different pages.
+pub data Record { begins_on: Slot, ends_on: Slot, bytes: List<u8> }
+
+pub type Finding =
+  | record(Record)
+  | first_half(Slot, List<u8>)   // The rest of the record is lost, or uncertain.
+  | second_half(Slot, List<u8>)  // So is the start of this one.
+  | damaged_page(Slot)
+
+// The record is on one intact page, or is the two halves on each side of a certain join.
+pub spec fn is_vouched_for(memory: Memory, record: Record) -> Bool {
+  memory.body(record.begins_on) is some(earlier)
+    and memory.body(record.ends_on) is some(later)
+    and if record.begins_on == record.ends_on {
+      later.records.has(record.bytes)
+    } else {
+      joins.is_certain(memory, record.begins_on, record.ends_on)
+        and record.bytes == earlier.beginning + later.ending
+    }
+}
+
+// Returns everything on the chain's pages, in the order it was written.
+pub fn read(memory: Memory, chain: [Slot]) -> List<Finding> {
+  proved require chains.is_chain(memory, chain)
+  claim every finding in result {
+    if finding is :record(record) {
+      is_vouched_for(memory, record) and chain.has(record.begins_on) and chain.has(record.ends_on)
+    }
+  }
+
+  var found = List<Finding>()
+  for at, slot in chain {
+    (some(header), some(body)) = (memory.header(slot), memory.body(slot)) else {
+      found.push(:damaged_page(slot))
+      continue
+    }
+
+    if header.carried > 0 {
+      if at > 0 and memory.body(chain[at - 1]) is some(earlier) {
+        bytes = earlier.beginning + body.ending
+        found.push(:record(Record { begins_on: chain[at - 1], ends_on: slot, bytes }))
+      } else {
+        found.push(:second_half(slot, body.ending))
+      }
+    }
+
+    for bytes in body.records {
+      found.push(:record(Record { begins_on: slot, ends_on: slot, bytes }))
+    }
+
+    is_continued = chain.get(at + 1) is some(next) and memory.body(next) is not none
+    if header.owed > 0 and not is_continued { found.push(:first_half(slot, body.beginning)) }
+  }
+
+  found
+}
+
+pub fn Finding.whole_record(self) -> Record? {
+  if self is :record(record) { record } else { none }
+}
