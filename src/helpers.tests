@@ -1,6 +1,7 @@
 // Builds memories by hand for the tests of other modules.
 import ./memory { Memory, Slot, slot_count }
 import ./page { Body, Content, Header, Page }
+import ./record { Definition, Field, Label }
 
 // Every other page is blank.
 pub fn memory_of(pages: [(Slot, Content)]) -> Memory {
@@ -14,3 +15,28 @@ pub fn intact(header: Header, body: Body = Body {}) -> Content {
 }
 
 pub fn damaged(header: Header) -> Content { :written(Page { header, body: none }) }
+
+pub fn weighing(tag: Label, tenths: u16) -> List<u8> {
+  record.encode([:label(tag), :tenths(tenths)])
+}
+
+pub fn definition(title: Label) -> List<u8> {
+  fields: List<Field> = [Field { name: "tag", kind: :label }, Field { name: "weight", kind: :tenths }]
+  Definition { title, fields }.encode()
+}
+
+// A session's first page. It has one whole weighing, and then a tag whose weight is on the next page.
+pub fn opening(title: Label, whole: Label, cut: Label, generation: u16 = 2) -> Content {
+  intact(Header { generation, owed: 3 }, Body {
+    records: [definition(title), weighing(whole, 3000)],
+    beginning: record.encode([:label(cut)]),
+  })
+}
+
+// The last page of a session, which begins with the weight that `opening` owes.
+pub fn closing(link: u8, owed_weight: u16, last: List<u8>, generation: u16 = 2) -> Content {
+  intact(Header { generation, counter: 1, link, is_last: true, carried: 3 }, Body {
+    ending: record.encode([:tenths(owed_weight)]),
+    records: [last],
+  })
+}

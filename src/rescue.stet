@@ -1,0 +1,176 @@
+// Sorts the chains into recovered sessions and fragments.
+import ./chains { is_chain, times_in }
+import ./findings { Finding, Record }
+import ./joins
+import ./memory { Memory, Slot, slot_count }
+import ./record { Definition, Value }
+
+pub data Row { source: Record, values: List<Value> }
+
+// `losses` has whatever is on its pages besides whole records.
+pub data Session {
+  definition: Definition,
+  pages: List<Slot>,
+  rows: List<Row>,
+  losses: List<Finding>,
+}
+
+// Why a fragment isn't part of a session.
+pub type Reason =
+  | erased            // Its generation isn't the current one.
+  | fields_lost       // It begins a session, but the definition can't be read.
+  | wrong_fields      // Its first page has a record that doesn't fit the session's fields.
+  | ambiguous_join    // A page agrees with its first, but the join could be made another way.
+  | predecessor_lost  // No readable page agrees with its first.
+
+pub data Fragment { reason: Reason, pages: List<Slot>, findings: List<Finding> }
+
+pub data Rescue { sessions: List<Session>, fragments: List<Fragment> }
+
+// The session is one chain of certain joins from a first page, and its rows come from that chain.
+spec fn is_sound(memory: Memory, session: Session) -> Bool {
+  is_chain(memory, session.pages)
+    and (memory.header(session.pages[0]) is some(first) and first.link is none)
+    and every row in session.rows {
+      findings.is_vouched_for(memory, row.source)
+        and session.pages.has(row.source.begins_on)
+        and session.pages.has(row.source.ends_on)
+    }
+}
+
+spec fn is_current(memory: Memory, slot: Slot) -> Bool {
+  memory.header(slot) is some(header) and every other in 0..slot_count {
+    if memory.header(other) is some(rival) { rival.generation <= header.generation }
+  }
+}
+
+spec fn are_vouched_for(memory: Memory, found: [Finding]) -> Bool {
+  every finding in found {
+    if finding is :record(record) { findings.is_vouched_for(memory, record) }
+  }
+}
+
+pub fn rescue(memory: Memory) -> Rescue {
+  // No record is put together across an ambiguous join, in a session or out of one.
+  claim every session in result.sessions { is_sound(memory, session) }
+  claim every fragment in result.fragments { are_vouched_for(memory, fragment.findings) }
+
+  // Each readable page is in one session or one fragment, once.
+  claim every slot in 0..slot_count {
+    result.sessions.sum(session => times_in(session.pages, slot))
+        + result.fragments.sum(fragment => times_in(fragment.pages, slot))
+      == Int(memory.header(slot) is not none)
+  }
+
+  // No page with an older mark is in a session.
+  claim every session in result.sessions {
+    every slot in session.pages { is_current(memory, slot) }
+  }
+
+  current = memory.current_generation()
+  var sessions = List<Session>(), fragments = List<Fragment>()
+  all_chains = chains.rebuild(memory)
+  for at, chain in all_chains {
+    invariant every session in sessions {
+      is_sound(memory, session) and every slot in session.pages { is_current(memory, slot) }
+    }
+
+    invariant every fragment in fragments { are_vouched_for(memory, fragment.findings) }
+    invariant every slot in 0..slot_count {
+      sessions.sum(session => times_in(session.pages, slot))
+          + fragments.sum(fragment => times_in(fragment.pages, slot))
+        == all_chains[..at].sum(done => times_in(done, slot))
+    }
+
+    (front, rest) = divide(memory, chain, current)
+    if front is some(session) { sessions.push(session) }
+    if rest is some(fragment) { fragments.push(fragment) }
+  }
+
+  sessions.sort_by(session => session.definition.title[..])
+  Rescue { sessions, fragments }
+}
+
+// A chain is a session as far as its records fit its fields, and a fragment from there on.
+fn divide(memory: Memory, chain: [Slot], current: u16?) -> (Session?, Fragment?) {
+  proved require is_chain(memory, chain)
+  claim if result.0 is some(session) {
+    is_sound(memory, session) and every slot in session.pages {
+      memory.header(slot) is some(header) and header.generation == current
+    }
+  }
+
+  claim if result.1 is some(fragment) { are_vouched_for(memory, fragment.findings) }
+  claim every slot in 0..slot_count {
+    (if result.0 is some(session) { times_in(session.pages, slot) } else { 0 })
+        + (if result.1 is some(fragment) { times_in(fragment.pages, slot) } else { 0 })
+      == times_in(chain, slot)
+  }
+
+  proof chains.has_one_generation(memory, chain)
+  first = memory.header(chain[0]) else panic("a chain's pages have headers")
+  if first.generation != current { return (none, fragment_of(memory, chain, :erased)) }
+  if first.link is not none {
+    return (none, fragment_of(memory, chain, why_detached(memory, chain[0])))
+  }
+
+  definition =
+    definition_on(memory, chain[0]) else return (none, fragment_of(memory, chain, :fields_lost))
+  kept = pages_that_fit(memory, chain, definition)
+  (
+    if kept > 0 { session_of(memory, chain[..kept], definition) } else { none },
+    if kept < chain.size { fragment_of(memory, chain[kept..], :wrong_fields) } else { none },
+  )
+}
+
+fn why_detached(memory: Memory, slot: Slot) -> Reason {
+  candidates = joins.possible_predecessors(memory, slot)
+  if candidates.any(other => memory.header(other) is not none) {
+    :ambiguous_join
+  } else {
+    :predecessor_lost
+  }
+}
+
+fn definition_on(memory: Memory, slot: Slot) -> Definition? {
+  body = try memory.body(slot)
+  Definition.decode(try body.records.first())
+}
+
+// A session's first record is its definition, and the rest are its weighings.
+fn weighings(found: [Finding]) -> List<Record> {
+  var records = found.filter_map(finding => finding.whole_record())
+  if not records.is_empty() { _ = records.remove(0) }
+  records
+}
+
+fn pages_that_fit(memory: Memory, chain: [Slot], definition: Definition) -> Size {
+  proved require is_chain(memory, chain)
+  claim result <= chain.size
+
+  for weighing in weighings(findings.read(memory, chain)) {
+    if definition.read_row(weighing.bytes) is none {
+      return chain.find(weighing.ends_on) else panic("a record ends in its own chain")
+    }
+  }
+
+  chain.size
+}
+
+fn session_of(memory: Memory, pages: [Slot], definition: Definition) -> Session {
+  proved require is_chain(memory, pages)
+
+  found = findings.read(memory, pages)
+  rows = weighings(found).map(source => Row {
+    source,
+    values: definition.read_row(source.bytes) else panic("a session ends before any misfit"),
+  })
+
+  Session { definition, pages, rows, losses: found.filter(finding => finding is not :record(_)) }
+}
+
+fn fragment_of(memory: Memory, pages: [Slot], reason: Reason) -> Fragment {
+  proved require is_chain(memory, pages)
+
+  Fragment { reason, pages, findings: findings.read(memory, pages) }
+}

@@ -1,0 +1,82 @@
+import ./helpers { closing, damaged, definition, intact, memory_of, opening, weighing }
+import ./page { Body, Header }
+
+fn Rescue.tables(self) -> List<Text> {
+  @sessions.map(session => {
+    rows = session.rows.map(row => row.values.map(value => value.cell()).join("="))
+    "{session.definition.title}: {rows.join(" ")}"
+  })
+}
+
+fn Rescue.leftovers(self) -> List<(Reason, List<Slot>)> {
+  @fragments.map(fragment => (fragment.reason, fragment.pages))
+}
+
+test "sessions are recovered whole, in the order of their titles" {
+  rescued = rescue(memory_of([
+    (5, opening("Steers", "S1", "S2")),
+    (6, opening("Heifers", "H1", "H2")),
+    (7, closing(5, 5200, weighing("S3", 5300))),
+    (8, closing(6, 3200, weighing("H3", 3300))),
+  ]))
+  expect rescued.tables()
+    == ["Heifers: H1=300.0 H2=320.0 H3=330.0", "Steers: S1=300.0 S2=520.0 S3=530.0"]
+  expect rescued.fragments == [] and rescued.sessions.all(session => session.losses == [])
+}
+
+test "where two sessions could swap their endings, neither animal gets a weight" {
+  rescued = rescue(memory_of([
+    (5, opening("Steers", "S1", "S2")),
+    (261, opening("Heifers", "H1", "H2")),
+    (7, closing(5, 5200, weighing("S3", 5300))),
+    (8, closing(5, 3200, weighing("H3", 3300))),
+  ]))
+  expect rescued.tables() == ["Heifers: H1=300.0", "Steers: S1=300.0"]
+  expect rescued.leftovers() == [(:ambiguous_join, [7]), (:ambiguous_join, [8])]
+  expect rescued.sessions[1].losses == [:first_half(5, [2, 'S', '2'])]
+}
+
+test "the only readable fit isn't taken when the real page may be the unreadable one" {
+  rescued = rescue(memory_of([
+    (5, :unreadable),
+    (261, opening("Heifers", "H1", "H2")),
+    (7, closing(5, 5200, weighing("S3", 5300))),
+  ]))
+  expect rescued.tables() == ["Heifers: H1=300.0"]
+  expect rescued.leftovers() == [(:ambiguous_join, [7])]
+}
+
+test "erased pages neither finish a current session nor make one of their own" {
+  rescued = rescue(memory_of([
+    (5, opening("Steers", "S1", "S2")),
+    (7, closing(5, 5200, weighing("S3", 5300), generation: 1)),
+    (10, opening("Last year", "L1", "L2", generation: 1)),
+    (11, closing(10, 3200, weighing("L3", 3300), generation: 1)),
+  ]))
+  expect rescued.tables() == ["Steers: S1=300.0"]
+  expect rescued.leftovers() == [(:erased, [7]), (:erased, [10, 11])]
+}
+
+test "a chain without its first page's fields is a fragment" {
+  rescued = rescue(memory_of([
+    (5, damaged(Header { generation: 2, owed: 3 })),
+    (6, :unreadable),
+    (7, closing(5, 5200, weighing("S3", 5300))),
+    (8, closing(6, 3200, weighing("H3", 3300))),
+    (9, intact(Header { generation: 2 }, Body { records: [weighing("X1", 1)] })),
+  ]))
+  expect rescued.sessions == []
+  expect rescued.leftovers()
+    == [(:fields_lost, [5, 7]), (:predecessor_lost, [8]), (:fields_lost, [9])]
+}
+
+test "a page whose records don't fit the fields is cut off, with the weight that it would supply" {
+  rescued = rescue(memory_of([
+    (5, opening("Steers", "S1", "S2")),
+    (7, closing(5, 5200, record.encode([:whole(1)]))),
+    (9, intact(Header { generation: 2 }, Body { records: [definition("Odd"), [0x82]] })),
+  ]))
+  expect rescued.tables() == ["Steers: S1=300.0"]
+  expect rescued.leftovers() == [(:wrong_fields, [7]), (:wrong_fields, [9])]
+  expect rescued.fragments[0].findings[0] is :second_half(7, _)
+}
