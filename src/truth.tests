@@ -1,0 +1,115 @@
+// Rescues generated samples, and compares what comes out with what was really weighed.
+import ./joins
+import ./memory { Memory, Slot, dump_size }
+import ./record { Value }
+import ./rescue
+import ./sample { Percent, Plan, Sample, Truth }
+
+type Sessions = Int where 1 <= it <= 20
+type Head = Int where 0 <= it <= 200
+
+// A weighing, and the pages that hold its first and last bytes.
+data Placed { values: List<Value>, begins_on: Slot, ends_on: Slot }
+
+// Works that out from byte offsets alone: a session is one stream, cut every 112 bytes.
+fn placed_rows(truth: Truth) -> List<Placed> {
+  var placed = List<Placed>(), offset = 1 + truth.weighings.definition.encode().size
+  for values in truth.weighings.rows {
+    last_byte = offset + record.encode(values).size
+    ends_on = truth.slots.get(last_byte / 112) else break
+    placed.push(Placed { values, begins_on: truth.slots[offset / 112], ends_on })
+    offset = last_byte + 1
+  }
+
+  placed
+}
+
+// `joins.successor` is proved to give exactly the certain joins.
+fn is_readable(dump: Memory, row: Placed) -> Bool {
+  dump.body(row.begins_on) is not none
+    and dump.body(row.ends_on) is not none
+    and (row.begins_on == row.ends_on or joins.successor(dump, row.begins_on) == row.ends_on)
+}
+
+fn check_against_truth(made: Sample, size: Size = dump_size) {
+  dump = Memory.read(made.dump[..size])
+  rescued = rescue.rescue(dump)
+  if dump.current_generation() != 42 { return check_fragments(made, rescued) }
+
+  // A session is recovered if its first page is intact, as far as its first uncertain join.
+  recoverable = made.current.filter(truth => dump.body(truth.slots[0]) is not none)
+  expect rescued.sessions.size == recoverable.size
+  var in_fragments = List<Placed>()
+  for fragment in rescued.fragments {
+    for found in fragment.findings.filter_map(finding => finding.whole_record()) {
+      values = record.decode(found.bytes) else panic("the scale wrote it")
+      in_fragments.push(Placed { values, begins_on: found.begins_on, ends_on: found.ends_on })
+    }
+  }
+
+  for at, truth in recoverable {
+    var kept = 1
+    while kept < truth.slots.size
+        and joins.successor(dump, truth.slots[kept - 1]) == truth.slots[kept] {
+      kept += 1
+    }
+
+    session = rescued.sessions[at]
+    expect session.definition == truth.weighings.definition
+    expect session.pages == truth.slots[..kept]
+    expected =
+      placed_rows(truth).filter(row => session.pages.has(row.ends_on) and is_readable(dump, row))
+    expect session.rows.map(row => row.values) == expected.map(row => row.values)
+  }
+
+  // Every other weighing that can be read is in a fragment.
+  for truth in made.current {
+    for row in placed_rows(truth) {
+      is_in_session = rescued.sessions.any(session => session.pages.has(row.ends_on))
+      expect in_fragments.has(row) == (is_readable(dump, row) and not is_in_session)
+    }
+  }
+
+  check_fragments(made, rescued)
+}
+
+// Even among the erased pages, no record is one that the scale never wrote.
+fn check_fragments(made: Sample, rescued: rescue.Rescue) {
+  written = Set.of((made.current + made.erased).flat_map(truth => truth.weighings.records()))
+  for fragment in rescued.fragments {
+    for finding in fragment.findings {
+      if finding is :record(found) { expect written.has(found.bytes) }
+    }
+  }
+
+  for session in rescued.sessions {
+    for row in session.rows { expect written.has(record.encode(row.values)) }
+  }
+}
+
+test "a rescue gives all that's certain, and nothing that's false" (
+  seed: Int,
+  sessions: Sessions,
+  head: Head,
+  damage: Percent,
+  crossings: u8,
+) {
+  set_time_limit(120s)
+  check_against_truth(sample.make(Plan { seed, sessions, head, damage, crossings }))
+}
+
+test "so does the rescue of a crowded memory, with many crossings" {
+  set_time_limit(120s)
+  check_against_truth(sample.make(Plan {
+    seed: each(1..=4),
+    sessions: 30,
+    head: 180,
+    damage: each(0, 3, 20),
+    crossings: 40,
+  }))
+}
+
+test "so does the rescue of a dump that was cut short" {
+  made = sample.make(Plan { seed: 5, sessions: 20, head: 100, damage: 0, crossings: 20 })
+  check_against_truth(made, each(0, 1000, dump_size / 2, dump_size * 3 / 4, dump_size - 5000))
+}
