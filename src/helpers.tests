@@ -10,9 +10,7 @@ pub fn memory_of(pages: [(Slot, Content)]) -> Memory {
   Memory { contents }
 }
 
-pub fn intact(header: Header, body: Body = Body {}) -> Content {
-  :written(Page { header, body })
-}
+pub fn intact(header: Header, body: Body = Body {}) -> Content { :written(Page { header, body }) }
 
 pub fn damaged(header: Header) -> Content { :written(Page { header, body: none }) }
 
@@ -21,22 +19,29 @@ pub fn weighing(tag: Label, tenths: u16) -> List<u8> {
 }
 
 pub fn definition(title: Label) -> List<u8> {
-  fields: List<Field> = [Field { name: "tag", kind: :label }, Field { name: "weight", kind: :tenths }]
+  fields: List<Field> = [
+    Field { name: "tag", kind: :label },
+    Field { name: "weight", kind: :tenths },
+  ]
   Definition { title, fields }.encode()
 }
 
-// A session's first page. It has one whole weighing, and then a tag whose weight is on the next page.
+// A session's first page. It has one whole weighing, and then a tag whose weight is on the next
+// page.
 pub fn opening(title: Label, whole: Label, cut: Label, generation: u16 = 2) -> Content {
-  intact(Header { generation, owed: 3 }, Body {
-    records: [definition(title), weighing(whole, 3000)],
-    beginning: record.encode([:label(cut)]),
-  })
+  intact(
+    Header { generation, owed: 3 },
+    Body {
+      records: [definition(title), weighing(whole, 3000)],
+      beginning: record.encode([:label(cut)]),
+    },
+  )
 }
 
 // The last page of a session, which begins with the weight that `opening` owes.
 pub fn closing(link: u8, owed_weight: u16, last: List<u8>, generation: u16 = 2) -> Content {
-  intact(Header { generation, counter: 1, link, is_last: true, carried: 3 }, Body {
-    ending: record.encode([:tenths(owed_weight)]),
-    records: [last],
-  })
+  intact(
+    Header { generation, counter: 1, link, is_last: true, carried: 3 },
+    Body { ending: record.encode([:tenths(owed_weight)]), records: [last] },
+  )
 }

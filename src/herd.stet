@@ -16,12 +16,12 @@ table Column | kind: Kind {
 }
 
 // The weights are in kilograms.
-table Job | title: Str | typical_weight: Int {
-  weaning   | "Weaning"    | 230
-  steers    | "Steers"     | 480
-  heifers   | "Heifers"    | 370
-  drenching | "Drenching"  | 420
-  cows      | "Cow check"  | 590
+table Job   | title: Str  | typical_weight: Int {
+  weaning   | "Weaning"   | 230
+  steers    | "Steers"    | 480
+  heifers   | "Heifers"   | 370
+  drenching | "Drenching" | 420
+  cows      | "Cow check" | 590
 }
 
 const paddocks: List<Text> = ["North", "Creek", "Windmill", "Long Ridge", "Home", "Dry Gully"]
