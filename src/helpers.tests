@@ -45,3 +45,13 @@ pub fn closing(link: u8, owed_weight: u16, last: List<u8>, generation: u16 = 2) 
     Body { ending: record.encode([:tenths(owed_weight)]), records: [last] },
   )
 }
+
+// The bytes that read back as `memory_of(pages)`.
+pub fn dump_of(pages: [(Slot, Content)]) -> List<u8> {
+  memory_of(pages).contents.flat_map(content => match content {
+    :blank => List.filled(page.page_size, page.blank_byte)
+    :unreadable => List.filled(page.page_size, u8(0))
+    :written(Page { header, body }) =>
+      page.encode(header, body else panic("damage the bytes instead"))
+  })
+}

@@ -2,6 +2,9 @@
 import cli
 import io
 import system
+import ./memory { Memory, dump_size }
+import ./report
+import ./rescue { Rescue }
 import ./sample { HeadCount, Percent, SessionCount }
 import ./sheets
 
@@ -10,6 +13,7 @@ data Options { command: Command }
 
 type Command =
   | sample(SampleOptions)  // make a damaged dump to practice on
+  | scan(dump: cli.File)   // rebuild the chains, and say what can be recovered
 
 data SampleOptions {
   out: cli.File,               // the new dump
@@ -24,6 +28,7 @@ data SampleOptions {
 Options is cli.Cli { command as "COMMAND" }
 SampleOptions is cli.Cli { out as "-o --out DUMP" }
 
+const exit_incomplete: u8 = 1
 const exit_refused: u8 = 2
 const exit_write_failed: u8 = 3
 
@@ -58,9 +63,43 @@ fn make_sample(options: SampleOptions) -> u8 {
   0
 }
 
+fn load(path: Path) -> Memory {
+  dump = io.read(path, max_bytes: dump_size) catch e {
+    hint = if e.reason is :too_large { ": a dump has {dump_size.with_commas()} bytes" } else { "" }
+    fail Failure.refused("{e}{hint}")
+  }
+
+  loaded = Memory.read(dump)
+  if loaded.current_generation() is none {
+    fail Failure.refused("there's no readable page of a scale's memory in that file")
+  }
+
+  if dump.size < dump_size {
+    io.print_error("scale-rescue: the dump is cut short, so its missing pages count as unreadable")
+  }
+
+  loaded
+}
+
+fn exit_code_for(loaded: Memory, rescued: Rescue) -> u8 {
+  if rescued.is_complete(loaded) { 0 } else { exit_incomplete }
+}
+
+fn print(text: Str) {
+  io.with_stdout(add => add(text)) catch e { fail write_failure(e) }
+}
+
+fn scan(dump: Path) -> u8 {
+  loaded = load(dump)
+  rescued = rescue.rescue(loaded)
+  print(report.summarize(loaded, rescued))
+  exit_code_for(loaded, rescued)
+}
+
 fn run(command: Command) -> u8 {
   match command {
     :sample(options) => make_sample(options)
+    :scan(dump) => scan(dump.path())
   }
 }
 

@@ -1,5 +1,9 @@
 // These tests run the real main on a simulated machine.
-import server/scenarios { CommandResult, check_concurrent, read_file, read_file_bytes, run_command }
+import server/scenarios {
+  write_file, CommandResult, check_concurrent, read_file, read_file_bytes, run_command,
+}
+import ./helpers { closing, dump_of, opening, weighing }
+import ./page { Content }
 
 fn with_tool(scene: fn()) {
   scenarios.run(main, autostart: false, files: [("precious", "keep me")], scene)
@@ -38,4 +42,60 @@ test "sample refuses numbers that are out of range" with scenarios {
 
 test "of two samples that race for one name, only one is written" with scenarios {
   with_tool(() => check_concurrent("sample -o dump --seed 1", "sample -o dump --seed 2"))
+}
+
+fn steers() -> List<(memory.Slot, Content)> {
+  [(5, opening("Steers", "S1", "S2")), (7, closing(5, 5200, weighing("S3", 5300)))]
+}
+
+test "scan prints the report, and exits with 0 if nothing is missing" with scenarios {
+  with_tool(() => {
+    write_file("dump", dump_of(steers()))
+    expect run_command("scan dump") == CommandResult {
+      stdout: """
+        Recovered 3 weighings in 1 session of generation 2.
+        Pages: 2 in sessions, 0 in fragments, 0 erased, 0 unreadable, 1022 blank.
+
+        Recovered sessions
+        1. Steers: 3 weighings, complete
+           fields: tag, weight
+           pages: 5 > 7
+
+        """,
+    }
+  })
+}
+
+test "scan exits with 1 if anything current may be missing" with scenarios {
+  with_tool(() => {
+    (extra, exit_code) = each(
+      (Content.unreadable, 1),
+      (opening("Cows", "C1", "C2"), 1),
+      (closing(99, 1, weighing("X1", 1)), 1),
+      (opening("Last year", "L1", "L2", generation: 1), 0),
+    )
+    write_file("dump", dump_of(steers() + [(memory.Slot(30), extra)]))
+    expect run_command("scan dump").exit_code == exit_code
+  })
+}
+
+test "a short dump is read with a warning" with scenarios {
+  with_tool(() => {
+    write_file("dump", dump_of(steers())[..dump_size - 1])
+    result = run_command("scan dump")
+    expect result.exit_code == 1 and result.stdout.contains("1. Steers: 3 weighings, complete")
+    expect result.stderr.contains("the dump is cut short")
+  })
+}
+
+test "scan refuses what isn't a dump" with scenarios {
+  with_tool(() => {
+    write_file("long", dump_of(steers()) + [0])
+    write_file("blank", dump_of([]))
+    expect run_command("scan missing") == refusal(`"missing": no such file or folder`)
+    expect run_command("scan long").exit_code == 2
+    expect run_command("scan long").stderr.ends_with("a dump has 131,072 bytes\n")
+    expect run_command(each("scan precious", "scan blank"))
+      == refusal("there's no readable page of a scale's memory in that file")
+  })
 }

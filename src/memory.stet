@@ -47,3 +47,12 @@ pub fn Memory.current_generation(self) -> u16? {
 
   highest
 }
+
+pub fn Memory.unreadable(self) -> List<Slot> {
+  var slots = List<Slot>()
+  for slot in 0..slot_count {
+    if @contents[slot] is :unreadable { slots.push(slot) }
+  }
+
+  slots
+}

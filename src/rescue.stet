@@ -27,6 +27,27 @@ pub data Fragment { reason: Reason, pages: List<Slot>, findings: List<Finding> }
 
 pub data Rescue { sessions: List<Session>, fragments: List<Fragment> }
 
+// It was closed on the scale, and every record of it was recovered.
+pub fn Session.is_complete(self, memory: Memory) -> Bool {
+  @losses.is_empty() and @pages.last() is some(last) and memory.header(last)?.is_last == true
+}
+
+// The fragments that may belong to a current session.
+pub fn Rescue.uncertain(self) -> List<Fragment> {
+  @fragments.filter(fragment => fragment.reason is not :erased)
+}
+
+pub fn Rescue.erased(self) -> List<Fragment> {
+  @fragments.filter(fragment => fragment.reason is :erased)
+}
+
+// Nothing current is missing. An unreadable page counts, since it could have been a whole session.
+pub fn Rescue.is_complete(self, memory: Memory) -> Bool {
+  @sessions.all(session => session.is_complete(memory))
+    and @uncertain().is_empty()
+    and memory.unreadable().is_empty()
+}
+
 // The session is one chain of certain joins from a first page, and its rows come from that chain.
 spec fn is_sound(memory: Memory, session: Session) -> Bool {
   is_chain(memory, session.pages)

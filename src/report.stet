@@ -1,0 +1,103 @@
+// Tells the foreman what was recovered, what wasn't, and why.
+import ./findings { Finding }
+import ./joins
+import ./memory { Memory, Slot, slot_count }
+import ./rescue { Fragment, Reason, Rescue, Session }
+
+const pages_per_line = 12
+
+pub table explain(reason: Reason) -> Str {
+  :erased           => "left over from an erased session"
+  :fields_lost      => "the session's fields can't be read"
+  :wrong_fields     => "a record doesn't fit the session's fields"
+  :ambiguous_join   => "the join to the page before is ambiguous"
+  :predecessor_lost => "the page before is lost"
+}
+
+pub fn summarize(memory: Memory, rescued: Rescue) -> Text {
+  var text = overview(memory, rescued)
+  if not rescued.sessions.is_empty() { text.add("\nRecovered sessions\n") }
+  for at, session in rescued.sessions {
+    state = if session.is_complete(memory) { "complete" } else { "INCOMPLETE" }
+    fields = session.definition.fields.map(field => field.name).join(", ")
+    count = session.rows.size.with_noun("weighing")
+    text.add("{at + 1}. {session.definition.title}: {count}, {state}\n")
+    text.add("   fields: {fields}\n")
+    text.add(describe_chain(memory, rescued, session.pages, session.losses))
+  }
+
+  uncertain = rescued.uncertain()
+  if not uncertain.is_empty() { text.add("\nUncertain fragments\n") }
+  for at, fragment in uncertain {
+    count = fragment.findings.count(finding => finding is :record(_)).with_noun("whole record")
+    text.add("{at + 1}. {count}: {explain(fragment.reason)}\n")
+    before = joins.possible_predecessors(memory, fragment.pages[0])
+    if not before.is_empty() {
+      text.add("   may follow {any_of(memory, rescued, before)}\n")
+    }
+
+    text.add(describe_chain(memory, rescued, fragment.pages, fragment.findings))
+  }
+
+  unreadable = memory.unreadable()
+  if not unreadable.is_empty() {
+    text.add("\nUnreadable pages, which may be current or erased\n")
+    text.add("   pages: {page_list(unreadable, ",")}\n")
+  }
+
+  text
+}
+
+fn overview(memory: Memory, rescued: Rescue) -> Text {
+  in_sessions = rescued.sessions.sum(session => session.pages.size)
+  in_fragments = rescued.uncertain().sum(fragment => fragment.pages.size)
+  erased = rescued.erased().sum(fragment => fragment.pages.size)
+  blank = memory.contents.count(content => content is :blank)
+  weighings = rescued.sessions.sum(session => session.rows.size).with_noun("weighing")
+  var text = "Recovered {weighings} in {rescued.sessions.size.with_noun("session")}"
+  if memory.current_generation() is some(current) { text.add(" of generation {current}") }
+  text.add(".\nPages: {in_sessions} in sessions, {in_fragments} in fragments, {erased} erased, ")
+  text.add("{memory.unreadable().size} unreadable, {blank} blank.\n")
+  text
+}
+
+// Lists the pages, those that are damaged, and where the chain might go on.
+fn describe_chain(memory: Memory, rescued: Rescue, pages: [Slot], found: [Finding]) -> Text {
+  var text = "   pages: {page_list(pages, " >")}\n"
+  for finding in found {
+    if finding is :damaged_page(slot) {
+      text.add("   page {slot} is damaged, and its records are lost\n")
+    }
+  }
+
+  last = pages[pages.size - 1]
+  if memory.header(last)?.is_last == true { return text }
+  after = joins.possible_successors(memory, last)
+  if after.is_empty() {
+    text.add("   the next page is lost, or was never written\n")
+  } else {
+    text.add("   may go on at {any_of(memory, rescued, after)}\n")
+  }
+
+  text
+}
+
+fn page_list(slots: [Slot], separator: Str) -> Text {
+  lines = slots.chunks(pages_per_line).map(line => line.map(slot => "{slot}").join("{separator} "))
+  lines.join("{separator}\n          ")
+}
+
+fn any_of(memory: Memory, rescued: Rescue, slots: [Slot]) -> Text {
+  slots.map(slot => "page {slot} ({whereabouts(memory, rescued, slot)})").join(" or ")
+}
+
+fn whereabouts(memory: Memory, rescued: Rescue, slot: Slot) -> Text {
+  if memory.contents[slot] is :unreadable { return "unreadable" }
+  if rescued.sessions.find_where(session => session.pages.has(slot)) is some(at) {
+    return "session {at + 1}"
+  }
+
+  at = rescued.uncertain().find_where(fragment => fragment.pages.has(slot))
+    else panic("a current page is in a session or an uncertain fragment")
+  "fragment {at + 1}"
+}

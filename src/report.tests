@@ -1,0 +1,52 @@
+import ./helpers { closing, damaged, memory_of, opening, weighing }
+import ./page { Header }
+
+test "the report accounts for each kind of page" {
+  dump = memory_of([
+    (5, opening("Steers", "S1", "S2")),
+    (261, opening("Heifers", "H1", "H2")),
+    (517, :unreadable),
+    (7, closing(5, 5200, weighing("S3", 5300))),
+    (20, opening("Bulls", "B1", "B2")),
+    (21, closing(20, 9200, weighing("B3", 9300))),
+    (30, opening("Cows", "C1", "C2")),
+    (31, damaged(Header { generation: 2, counter: 1, link: 30, carried: 3 })),
+    (40, opening("Last year", "L1", "L2", generation: 1)),
+  ])
+  expect summarize(dump, rescue.rescue(dump)) == """
+    Recovered 6 weighings in 4 sessions of generation 2.
+    Pages: 6 in sessions, 1 in fragments, 1 erased, 1 unreadable, 1015 blank.
+
+    Recovered sessions
+    1. Bulls: 3 weighings, complete
+       fields: tag, weight
+       pages: 20 > 21
+    2. Cows: 1 weighing, INCOMPLETE
+       fields: tag, weight
+       pages: 30 > 31
+       page 31 is damaged, and its records are lost
+       the next page is lost, or was never written
+    3. Heifers: 1 weighing, INCOMPLETE
+       fields: tag, weight
+       pages: 261
+       may go on at page 7 (fragment 1)
+    4. Steers: 1 weighing, INCOMPLETE
+       fields: tag, weight
+       pages: 5
+       may go on at page 7 (fragment 1)
+
+    Uncertain fragments
+    1. 1 whole record: the join to the page before is ambiguous
+       may follow page 5 (session 4) or page 261 (session 3) or page 517 (unreadable)
+       pages: 7
+
+    Unreadable pages, which may be current or erased
+       pages: 517
+
+    """
+}
+
+test "a long list of pages is wrapped" {
+  expect page_list(List.filled_by(13, at => Slot(at)), ",")
+    == "0, 1, 2, 3, 4, 5, 6, 7, 8, 9, 10, 11,\n          12"
+}
