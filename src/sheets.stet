@@ -1,6 +1,131 @@
 // The CSV files that the commands write.
-import csv
+import codec
+import csv { ColumnFormat }
+import ./findings { Finding, Record }
+import ./memory { Memory }
+import ./record { Definition, Value }
+import ./report
+import ./rescue { Rescue, Session }
 import ./sample { Sample }
+
+pub data Sheet { name: Text, text: Text }
+
+// One line of a sheet: our own remarks, and then values from the dump.
+data Line { remarks: List<Text> = [], values: List<Value> = [] }
+
+const remark_columns: List<Text> = ["source", "why", "pages", "found", "bytes"]
+const separators = ascii_set_where(byte => not byte.is_letter() and not byte.is_digit())
+
+// Sessions and fragments have the numbers that the report gives them.
+pub fn export(memory: Memory, rescued: Rescue) -> List<Sheet> {
+  var sheets = List<Sheet>(), uncertain = List<Line>(), erased = List<Line>()
+  for at, session in rescued.sessions {
+    name = file_name(at + 1, session.definition.title)
+    sheets.push(Sheet { name, text: session_sheet(session) })
+    uncertain.append(lines(memory, "session {at + 1}", "the session is incomplete", session.losses))
+  }
+
+  for at, fragment in rescued.uncertain() {
+    why = report.explain(fragment.reason)
+    uncertain.append(lines(memory, "fragment {at + 1}", why, fragment.findings))
+  }
+
+  for at, fragment in rescued.erased() {
+    why = report.explain(fragment.reason)
+    erased.append(lines(memory, "erased {at + 1}", why, fragment.findings))
+  }
+
+  sheets.push(Sheet { name: "fragments.csv", text: findings_sheet(uncertain) })
+  sheets.push(Sheet { name: "erased.csv", text: findings_sheet(erased) })
+  sheets
+}
+
+// The title comes from the dump, so only its letters and digits go into the name.
+fn file_name(number: Int, title: Str) -> Text {
+  var name = "session-{number.zero_pad(2)}"
+  for word in title.split_in(separators) {
+    if not word.is_empty() { name.add("-{word.lower_ascii()}") }
+  }
+
+  name + ".csv"
+}
+
+fn session_sheet(session: Session) -> Text {
+  var text = Line { values: field_names(session.definition) }.to_csv()
+  for row in session.rows { text.add(Line { values: row.values }.to_csv()) }
+  text
+}
+
+// There are as many columns for values as the longest line needs.
+fn findings_sheet(all_lines: [Line]) -> Text {
+  width = all_lines.map(line => line.values.size).max() else 0
+  heading = remark_columns + List.filled_by(width, at => "value {at + 1}")
+  var text = Line { remarks: heading }.to_csv()
+  for line in all_lines { text.add(line.to_csv(padding: width - line.values.size)) }
+  text
+}
+
+// A column can hold a tag on one line and a weight on the next, so each line has its own formats.
+// `:words` keeps a spreadsheet from turning the tag 007 into 7, or 3-4 into a date.
+fn Line.to_csv(self, padding: Size = 0) -> Text {
+  var formats = List.filled(@remarks.size, ColumnFormat.general)
+  for value in @values {
+    formats.push(if value is :label(_) { :words } else { :general })
+  }
+
+  var writer = csv.Writer.for_people(',', formats)
+  writer.write_row(@remarks + @values.map(value => value.cell()) + List.filled(padding, ""))
+  writer.take_text()
+}
+
+fn field_names(definition: Definition) -> List<Value> {
+  definition.fields.map(field => Value.label(field.name))
+}
+
+fn lines(memory: Memory, source: Str, why: Str, found: [Finding]) -> List<Line> {
+  found.map(finding => {
+    var line = describe(memory, finding)
+    line.remarks.insert(0, source)
+    line.remarks.insert(1, why)
+    line
+  })
+}
+
+// The remarks are the pages, what was found, and its bytes unless the values say it all.
+fn describe(memory: Memory, finding: Finding) -> Line {
+  match finding {
+    :record(found) => describe_record(memory, found)
+    :first_half(slot, bytes) => Line {
+      remarks: ["{slot}", "first half", hex(bytes)],
+      values: record.leading_values(bytes),
+    }
+
+    // This may start in the middle of a value, so any reading of it would be a guess.
+    :second_half(slot, bytes) => Line { remarks: ["{slot}", "second half", hex(bytes)] }
+    :damaged_page(slot) => Line { remarks: ["{slot}", "damaged page", ""] }
+  }
+}
+
+fn describe_record(memory: Memory, found: Record) -> Line {
+  var pages = "{found.begins_on}"
+  if found.ends_on != found.begins_on { pages.add(" > {found.ends_on}") }
+  opens_session = memory.header(found.ends_on) is some(header)
+    and header.link is none
+    and memory.body(found.ends_on) is some(body)
+    and body.records.first() == found.bytes
+  if opens_session and Definition.decode(found.bytes) is some(definition) {
+    values = [Value.label(definition.title)] + field_names(definition)
+    return Line { remarks: [pages, "fields", ""], values }
+  }
+
+  values = record.decode(found.bytes)
+    else return Line { remarks: [pages, "malformed record", hex(found.bytes)] }
+  Line { remarks: [pages, "record", ""], values }
+}
+
+fn hex(bytes: [u8]) -> Text {
+  if bytes.is_empty() { "" } else { "0x{codec.hex(bytes)}" }
+}
 
 // Every weighing of the sample's current sessions, after its session's title.
 pub fn answer_key(made: Sample) -> Text {

@@ -1,0 +1,61 @@
+import ./helpers { closing, damaged, intact, memory_of, opening, weighing }
+import ./memory { Slot }
+import ./page { Body, Content, Header }
+
+fn exported(pages: [(Slot, Content)]) -> Map<Text, List<Text>> {
+  dump = memory_of(pages)
+  Map.of(
+    export(dump, rescue.rescue(dump)),
+    sheet => (sheet.name, sheet.text.lines().map(line => "{line}")),
+  )
+}
+
+test "each session gets a sheet with its own fields" {
+  sheets =
+    exported([(5, opening("Steers", "S1", "S2")), (7, closing(5, 5200, weighing("S3", 5300)))])
+  expect sheets.keys() == ["session-01-steers.csv", "fragments.csv", "erased.csv"]
+  expect sheets["session-01-steers.csv"] == ["tag,weight", "S1,300.0", "S2,520.0", "S3,530.0"]
+  expect sheets["fragments.csv"] == ["source,why,pages,found,bytes"]
+}
+
+test "at an ambiguous join, the tag and the weight are on separate lines" {
+  sheets = exported([
+    (5, opening("Steers", "S1", "S2")),
+    (261, :unreadable),
+    (7, closing(5, 5200, weighing("S3", 5300))),
+  ])
+  expect sheets["session-01-steers.csv"] == ["tag,weight", "S1,300.0"]
+  expect sheets["fragments.csv"] == [
+    "source,why,pages,found,bytes,value 1,value 2",
+    "session 1,the session is incomplete,5,first half,0x025332,S2,",
+    "fragment 1,the join to the page before is ambiguous,7,second half,0x811450,,",
+    "fragment 1,the join to the page before is ambiguous,7,record,,S3,530.0",
+  ]
+}
+
+test "erased pages have a sheet of their own" {
+  sheets = exported([
+    (1, damaged(Header { generation: 2 })),
+    (2, intact(Header { generation: 2 }, Body { records: [[0x82]] })),
+    (5, opening("Old", "L1", "L2", generation: 1)),
+    (7, closing(5, 5200, weighing("L3", 5300), generation: 1)),
+  ])
+  expect sheets["fragments.csv"][1..] == [
+    "fragment 1,the session's fields can't be read,1,damaged page,",
+    "fragment 2,the session's fields can't be read,2,malformed record,0x82",
+  ]
+  expect sheets["erased.csv"][1..] == [
+    "erased 1,left over from an erased session,5,fields,,Old,tag,weight",
+    "erased 1,left over from an erased session,5,record,,L1,300.0,",
+    "erased 1,left over from an erased session,5 > 7,record,,L2,520.0,",
+    "erased 1,left over from an erased session,7,record,,L3,530.0,",
+  ]
+}
+
+test "a spreadsheet won't run or change a tag" {
+  sheets = exported([(5, opening("S", "=1+1", "007")), (7, closing(5, 1, weighing("a,b", 2)))])
+  expect sheets["session-01-s.csv"][1..] == [`"'=1+1","300.0"`, `"'007","0.1"`, `"a,b",0.2`]
+}
+
+expect file_name(3, "../Cow check/") == "session-03-cow-check.csv"
+expect file_name(100, "") == "session-100.csv"
