@@ -6,14 +6,15 @@ import ./memory { Memory, dump_size }
 import ./report
 import ./rescue { Rescue }
 import ./sample { HeadCount, Percent, SessionCount }
-import ./sheets
+import ./sheets { Sheet }
 
 // Rescues weighing sessions from the memory dump of a cattle scale that has lost its directory.
 data Options { command: Command }
 
 type Command =
-  | sample(SampleOptions)  // make a damaged dump to practice on
-  | scan(dump: cli.File)   // rebuild the chains, and say what can be recovered
+  | sample(SampleOptions)                  // make a damaged dump to practice on
+  | scan(dump: cli.File)                   // rebuild the chains, and say what can be recovered
+  | export(dump: cli.File, ExportOptions)  // write the sessions and the fragments as CSV
 
 data SampleOptions {
   out: cli.File,               // the new dump
@@ -25,8 +26,13 @@ data SampleOptions {
   crossings: Size = 1,         // how many pairs of lookalike pages to plant, at most
 }
 
+data ExportOptions {
+  out: cli.File,  // a new or empty folder
+}
+
 Options is cli.Cli { command as "COMMAND" }
 SampleOptions is cli.Cli { out as "-o --out DUMP" }
+ExportOptions is cli.Cli { out as "-o --out FOLDER" }
 
 const exit_incomplete: u8 = 1
 const exit_refused: u8 = 2
@@ -36,7 +42,11 @@ const exit_write_failed: u8 = 3
 type Failure = refused(Text) | write_failed(Text)
 
 fn write_failure(problem: io.Error) -> Failure {
-  if problem.reason is :exists { :refused("{problem}") } else { :write_failed("{problem}") }
+  if problem.reason is :exists | :not_empty | :not_folder {
+    :refused("{problem}")
+  } else {
+    :write_failed("{problem}")
+  }
 }
 
 fn make_sample(options: SampleOptions) -> u8 {
@@ -96,10 +106,33 @@ fn scan(dump: Path) -> u8 {
   exit_code_for(loaded, rescued)
 }
 
+fn export(dump: Path, folder: Path) -> u8 {
+  loaded = load(dump)
+  rescued = rescue.rescue(loaded)
+  summary = report.summarize(loaded, rescued)
+  save_export(folder, sheets.export(loaded, rescued), summary) catch io.Error(e) {
+    fail write_failure(e)
+  }
+
+  print(summary)
+  exit_code_for(loaded, rescued)
+}
+
+// The folder has to be empty, or another dump's sessions could pass for this one's. The report is
+// saved last, so that an export which has one is finished.
+fn save_export(folder: Path, all_sheets: [Sheet], summary: Str) {
+  io.make_folders(folder)
+  _lock = io.lock("{folder}/")
+  if not io.list_names(folder).is_empty() { fail io.error(folder, :not_empty) }
+  for sheet in all_sheets { io.save_new("{folder}/{sheet.name}", sheet.text) }
+  io.save_new("{folder}/report.txt", summary)
+}
+
 fn run(command: Command) -> u8 {
   match command {
     :sample(options) => make_sample(options)
     :scan(dump) => scan(dump.path())
+    :export(dump, options) => export(dump.path(), options.out.path())
   }
 }
 
@@ -108,6 +141,16 @@ fn report_error(exit_code: u8, message: Str) -> u8 {
 }
 
 fn main() -> u8 {
+  // No file is replaced or removed: `io.save_new` is the only way that one is written.
+  claim never uses files except [
+    files.read,
+    io.exists,
+    io.list_names,
+    io.lock,
+    io.make_folders,
+    io.save_new,
+  ]
+
   options = cli.read<Options>("scale-rescue") catch e { return cli.report(e) }
   run(options.command) catch failure {
     match failure {

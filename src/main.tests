@@ -99,3 +99,57 @@ test "scan refuses what isn't a dump" with scenarios {
       == refusal("there's no readable page of a scale's memory in that file")
   })
 }
+
+test "export writes the sheets and the report" with scenarios {
+  with_tool(() => {
+    write_file("dump", dump_of(steers()))
+    scanned = run_command("scan dump")
+    expect run_command("export dump -o out") == scanned
+    expect read_file("out/report.txt") == scanned.stdout
+    expect read_file("out/session-01-steers.csv") == steers_sheet
+    expect read_file("out/fragments.csv") == "source,why,pages,found,bytes\r\n"
+    expect read_file_bytes("dump") == dump_of(steers())
+  })
+}
+
+const steers_sheet = "tag,weight\r\nS1,300.0\r\nS2,520.0\r\nS3,530.0\r\n"
+
+test "export refuses a folder that has files, and a file in place of a folder" with scenarios {
+  with_tool(() => {
+    write_file("dump", dump_of(steers()))
+    expect run_command("export dump -o out").exit_code == 0
+    expect run_command("export dump -o out") == refusal(`"out": the folder isn't empty`)
+    expect run_command("export dump -o dump").exit_code == 2
+    expect read_file_bytes("dump") == dump_of(steers())
+  })
+}
+
+test "two exports at once never mix their files" with scenarios {
+  with_tool(() => {
+    write_file("one", dump_of(steers()))
+    write_file("two", dump_of([(5, opening("Cows", "C1", "C2"))]))
+    check_concurrent("export one -o out", "export two -o out")
+  })
+}
+
+test "a full disk ends an export with 3" with scenarios {
+  with_tool(() => {
+    write_file("dump", dump_of(steers()))
+    scenarios.set_disk_fault(:full)
+    expect run_command("export dump -o out").exit_code == 3
+    expect read_file("out/report.txt") is none
+  })
+}
+
+test "whatever fails, an export that has its report is whole" with scenarios {
+  with_tool(() => {
+    write_file("dump", dump_of(steers()))
+    exit_code = simulate(() => run_command("export dump -o out").exit_code)
+    scenarios.power_loss()
+    if exit_code == 0 { expect read_file("out/report.txt") is not none }
+    if read_file("out/report.txt") is not none {
+      expect read_file("out/session-01-steers.csv") == steers_sheet
+      expect read_file("out/fragments.csv") is not none and read_file("out/erased.csv") is not none
+    }
+  })
+}
