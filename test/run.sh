@@ -2,6 +2,47 @@
 # Tries the built program, $PROGRAM, in an empty folder.
 set -eu
 
-"$PROGRAM" sample -o week.dump --key key.csv
-test "$(wc -c < week.dump)" -eq 131072
-test "$(wc -l < key.csv)" -eq 420
+# Runs the program, saves what it prints in the file out, and checks its exit code.
+expect_exit() {
+  expected=$1
+  shift
+  code=0
+  "$PROGRAM" "$@" > out || code=$?
+  if [ "$code" != "$expected" ]; then
+    echo "$*: expected exit code $expected, but got $code"
+    exit 1
+  fi
+}
+
+# Makes a sample with these options, and exports it to the folder $1. Fails if any exported row isn't
+# in the key. Every sample has a session that was never closed, so the export exits with 1.
+rescue() {
+  name=$1
+  shift
+  expect_exit 0 sample -o "$name.dump" --key "$name.key" "$@"
+  cp "$name.dump" original
+  expect_exit 1 export "$name.dump" -o "$name"
+  cmp original "$name.dump"
+  cmp out "$name/report.txt"
+  cut -d, -f2- "$name.key" | sort > weighed
+  for sheet in "$name"/session-*.csv; do tail -n +2 "$sheet"; done | sort > recovered
+  test -s recovered
+  test -z "$(comm -13 weighed recovered)"
+}
+
+rescue week
+
+# With no damage, only the page that the power failure caught is missing.
+rescue healthy --damage 0 --crossings 0
+test "$(grep -c ', complete$' out)" -eq 6
+test "$(comm -23 weighed recovered | grep -vc '^T6-')" -eq 0
+
+# A memory that's nearly full, and one with a session on every page.
+rescue full --sessions 30 --head 180 --crossings 100
+rescue long --sessions 1 --head 6000 --damage 0
+expect_exit 0 sample -o many.dump --sessions 1024 --head 1 --damage 0
+expect_exit 0 export many.dump -o many
+test "$(ls many | wc -l)" -eq 1027
+
+expect_exit 2 export week.dump -o week
+expect_exit 2 scan /dev/null
