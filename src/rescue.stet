@@ -54,6 +54,7 @@ spec fn is_sound(memory: Memory, session: Session) -> Bool {
     and (memory.header(session.pages[0]) is some(first) and first.link is none)
     and every row in session.rows {
       findings.is_vouched_for(memory, row.source)
+        and record.decode(row.source.bytes) == row.values
         and session.pages.has(row.source.begins_on)
         and session.pages.has(row.source.ends_on)
     }
@@ -65,16 +66,17 @@ spec fn is_current(memory: Memory, slot: Slot) -> Bool {
   }
 }
 
-spec fn are_vouched_for(memory: Memory, found: [Finding]) -> Bool {
-  every finding in found {
-    if finding is :record(record) { findings.is_vouched_for(memory, record) }
+// A fragment is held to the same standard for its joins and its whole records.
+spec fn is_sound_fragment(memory: Memory, fragment: Fragment) -> Bool {
+  is_chain(memory, fragment.pages) and every finding in fragment.findings {
+    if finding is :record(whole) { findings.is_vouched_for(memory, whole) }
   }
 }
 
 pub fn rescue(memory: Memory) -> Rescue {
   // No record is put together across an ambiguous join, in a session or out of one.
   claim every session in result.sessions { is_sound(memory, session) }
-  claim every fragment in result.fragments { are_vouched_for(memory, fragment.findings) }
+  claim every fragment in result.fragments { is_sound_fragment(memory, fragment) }
 
   // Each readable page is in one session or one fragment, once.
   claim every slot in 0..slot_count {
@@ -96,7 +98,7 @@ pub fn rescue(memory: Memory) -> Rescue {
       is_sound(memory, session) and every slot in session.pages { is_current(memory, slot) }
     }
 
-    invariant every fragment in fragments { are_vouched_for(memory, fragment.findings) }
+    invariant every fragment in fragments { is_sound_fragment(memory, fragment) }
     invariant every slot in 0..slot_count {
       sessions.sum(session => times_in(session.pages, slot))
           + fragments.sum(fragment => times_in(fragment.pages, slot))
@@ -121,7 +123,7 @@ fn divide(memory: Memory, chain: [Slot], current: u16?) -> (Session?, Fragment?)
     }
   }
 
-  claim if result.1 is some(fragment) { are_vouched_for(memory, fragment.findings) }
+  claim if result.1 is some(fragment) { is_sound_fragment(memory, fragment) }
   claim every slot in 0..slot_count {
     (if result.0 is some(session) { times_in(session.pages, slot) } else { 0 })
         + (if result.1 is some(fragment) { times_in(fragment.pages, slot) } else { 0 })
