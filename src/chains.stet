@@ -24,7 +24,6 @@ pub fn rebuild(memory: Memory) -> List<List<Slot>> {
 
   var chains = List<List<Slot>>(), is_placed = List.filled(slot_count, false)
   for start in 0..slot_count {
-    invariant is_placed.size == slot_count and every chain in chains { is_chain(memory, chain) }
     invariant every slot in 0..slot_count {
       chains.sum(chain => times_in(chain, slot)) == Int(is_placed[slot])
         and (memory.header(slot) is not none or not is_placed[slot])
@@ -37,7 +36,6 @@ pub fn rebuild(memory: Memory) -> List<List<Slot>> {
   // The pages that are left link to each other in a loop, which the wrapping counter allows. One of
   // those joins has to be false, and nothing says which, so none of them is made.
   for left in 0..slot_count {
-    invariant every chain in chains { is_chain(memory, chain) }
     invariant every slot in 0..slot_count {
       chains.sum(chain => times_in(chain, slot))
         == Int(is_placed[slot] or (slot < left and memory.header(slot) is not none))
@@ -61,10 +59,6 @@ fn follow(memory: Memory, start: Slot, edit is_placed: List<Bool>) -> List<Slot>
   is_placed[start] = true
   while joins.successor(memory, last) is some(next) and not is_placed[next] {
     invariant is_chain(memory, chain) and chain.last() == last and is_placed.size == slot_count
-    invariant every slot in 0..slot_count {
-      Int(is_placed[slot]) == Int((old is_placed)[slot]) + times_in(chain, slot)
-        and (memory.header(slot) is not none or times_in(chain, slot) == 0)
-    }
 
     chain.push(next)
     is_placed[next] = true

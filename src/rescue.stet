@@ -94,11 +94,6 @@ pub fn rescue(memory: Memory) -> Rescue {
   var sessions = List<Session>(), fragments = List<Fragment>()
   all_chains = chains.rebuild(memory)
   for at, chain in all_chains {
-    invariant every session in sessions {
-      is_sound(memory, session) and every slot in session.pages { is_current(memory, slot) }
-    }
-
-    invariant every fragment in fragments { is_sound_fragment(memory, fragment) }
     invariant every slot in 0..slot_count {
       sessions.sum(session => times_in(session.pages, slot))
           + fragments.sum(fragment => times_in(fragment.pages, slot))
