@@ -12,3 +12,15 @@
 4. Nothing is read from bytes that fail their checksum.
 5. Nothing vanishes silently: each page that isn't blank is in a session, in a fragment, or listed as unreadable.
 6. No file is ever overwritten, least of all the dump.
+
+## Other rules
+- A page whose body is damaged but whose header is sound keeps its place in the chain. Only the records that touch it are lost.
+- A session needs its first page intact. Otherwise its records are a fragment, with values but no field names.
+- A session ends before the first page that has a record which doesn't fit its fields, and the rest is a fragment. Fields are never used to choose between pages.
+- Pages that link in a loop are each a fragment of their own.
+- Sessions are numbered in the order of their titles, and then of their first pages.
+- The pages that a short dump lacks count as unreadable, with a warning. A dump that's too long, or has no readable page, is refused.
+- Any unreadable page gives exit code 1, since it could have been a whole session. Erased pages don't.
+- An export that didn't finish isn't resumed. Its folder has to be emptied, or another one named.
+- The CSV files are for spreadsheets, so text that one would run or change, such as =1+1 or the tag 007, gets a ' in front.
+- A sample has two erased weeks under its current sessions, and its last session loses its last page to the power failure, unless that's its only page.
