@@ -50,6 +50,9 @@ fn write_failure(problem: io.Error) -> Failure {
 }
 
 fn make_sample(options: SampleOptions) -> u8 {
+  // A refused run has saved nothing, so it leaves no dump without its key.
+  claim if fails Failure.refused(_) { io.save_new never returned _ }
+
   SampleOptions { seed, sessions, head, damage, crossings, .. } = options
   made = sample.make(sample.Plan {
     seed,
@@ -61,16 +64,33 @@ fn make_sample(options: SampleOptions) -> u8 {
     fail Failure.refused("that many weighings don't fit in the scale's memory")
   }
 
+  out = options.out.path()
   {
-    // Asking first keeps a refused run from leaving a dump without its key.
-    if options.key is some(key) and io.exists(key.path()) { fail io.error(key.path(), :exists) }
-    io.save_new(options.out.path(), made.dump)
-    if options.key is some(key) { io.save_new(key.path(), sheets.answer_key(made)) }
-  } catch e {
+    if options.key is some(key) { check_key_path(key.path(), out) }
+    io.save_new(out, made.dump)
+  } catch io.Error(e) {
     fail write_failure(e)
   }
 
+  // It's too late to refuse now, even if another run has just taken the key's name.
+  if options.key is some(key) {
+    io.save_new(key.path(), sheets.answer_key(made)) catch e {
+      fail Failure.write_failed("the dump was written, but its key wasn't: {e}")
+    }
+  }
+
   0
+}
+
+// Finds what would have the key refused, while the dump is still unwritten.
+fn check_key_path(key: Path, dump: Path) {
+  if io.exists(key) { fail io.error(key, :exists) }
+
+  // Opening it fails in another way if there's a file in place of one of its folders.
+  _ = io.open(key) catch io.Error { reason: :missing, .. } {}
+  if io.is_within(key, dump) {
+    fail Failure.refused("the key needs a path apart from the dump's")
+  }
 }
 
 fn load(path: Path) -> Memory {

@@ -2,6 +2,7 @@
 import server/scenarios {
   write_file, CommandResult, check_concurrent, read_file, read_file_bytes, run_command,
 }
+import tasks
 import ./helpers { closing, dump_of, opening, weighing }
 import ./page { Content }
 
@@ -30,6 +31,35 @@ test "sample overwrites nothing" with scenarios {
   })
 }
 
+test "sample refuses a key at the dump's own path, however it's spelled" with scenarios {
+  with_tool(() => {
+    expect run_command("sample -o same --key {each("same", "./same", "same/key")}")
+      == refusal("the key needs a path apart from the dump's")
+    expect read_file_bytes("same") is none
+  })
+}
+
+test "sample refuses a key that has a file in place of its folder" with scenarios {
+  with_tool(() => {
+    expect run_command("sample -o dump --key precious/key")
+      == refusal(`"precious/key": it isn't a folder`)
+    expect read_file_bytes("dump") is none
+  })
+}
+
+test "sample says so if it leaves a dump without its key" with scenarios {
+  with_tool(() => {
+    expect run_command("sample -o dump --key nowhere/key") == CommandResult {
+      exit_code: 3,
+      stderr: `scale-rescue: the dump was written, but its key wasn't: `
+        + `"nowhere/key": no such file or folder`
+        + "\n",
+    }
+
+    expect read_file_bytes("dump")?.size == 131_072
+  })
+}
+
 test "sample refuses numbers that are out of range" with scenarios {
   with_tool(() => {
     expect run_command("sample -o dump --head 2000")
@@ -42,6 +72,21 @@ test "sample refuses numbers that are out of range" with scenarios {
 
 test "of two samples that race for one name, only one is written" with scenarios {
   with_tool(() => check_concurrent("sample -o dump --seed 1", "sample -o dump --seed 2"))
+}
+
+test "of two samples that race for one key, one gets it, and a refused one has no dump"
+    with scenarios {
+  with_tool(() => {
+    names: List<Text> = ["one", "two"]
+    exit_codes = simulate(only: [], () => tasks.map(names, name => {
+      run_command("sample -o {name} --key key --sessions 1 --head 1").exit_code
+    }))
+
+    expect exit_codes.count(code => code == 0) == 1
+    for at, name in names {
+      expect (exit_codes[at] == 2) == (read_file_bytes(name) is none)
+    }
+  })
 }
 
 fn steers() -> List<(memory.Slot, Content)> {
