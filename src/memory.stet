@@ -14,6 +14,13 @@ pub data Memory { contents: List<Content> } where contents.size == slot_count
 // them may have been written.
 pub fn Memory.read(dump: [u8]) -> Memory {
   require dump.size <= dump_size
+  claim every slot in 0..slot_count {
+    if 128 * (slot + 1) <= dump.size {
+      page.spells(dump[128 * slot..128 * (slot + 1)], result.contents[slot])
+    } else {
+      result.contents[slot] is :unreadable
+    }
+  }
 
   Memory {
     contents: List.filled_by(slot_count, slot => {
@@ -39,6 +46,10 @@ pub fn Memory.current_generation(self) -> u16? {
     if @header(slot) is some(header) { result is some(current) and header.generation <= current }
   }
 
+  claim if result is some(current) {
+    any slot in 0..slot_count { @header(slot)?.generation == current }
+  }
+
   var highest: u16? = none
   for slot in 0..slot_count {
     header = @header(slot) else continue
@@ -49,6 +60,9 @@ pub fn Memory.current_generation(self) -> u16? {
 }
 
 pub fn Memory.unreadable(self) -> List<Slot> {
+  claim every slot in 0..slot_count { result.has(slot) == (@contents[slot] is :unreadable) }
+  claim every i in 1..result.size { result[i - 1] < result[i] }
+
   var slots = List<Slot>()
   for slot in 0..slot_count {
     if @contents[slot] is :unreadable { slots.push(slot) }
