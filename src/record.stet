@@ -19,6 +19,59 @@ pub type Kind = label | whole | tenths
 pub data Field { name: Label, kind: Kind }
 pub data Definition { title: Label, fields: List<Field> }
 
+// These spec functions restate README.md's account of a record, and so share nothing with the code.
+
+spec fn value_bytes(value: Value) -> [u8] {
+  match value {
+    :label(label) => [u8(label.size)] + label.bytes
+    :whole(number) => [0x80, u8(number / 256), u8(number % 256)]
+    :tenths(number) => [0x81, u8(number / 256), u8(number % 256)]
+  }
+}
+
+pub spec fn row_bytes(values: [Value]) -> [u8] {
+  claim result.size >= values.size by { no_value_is_empty(values) }
+
+  values.flat_map(value_bytes)
+}
+
+proof fn no_value_is_empty(values: [Value]) {
+  claim values.flat_map(value_bytes).size >= values.size
+
+  if values.size > 0 { no_value_is_empty(values[..values.size - 1]) }
+}
+
+spec fn kind_code(kind: Kind) -> u16 {
+  match kind {
+    :label => 0
+    :whole => 1
+    :tenths => 2
+  }
+}
+
+spec fn field_values(field: Field) -> [Value] {
+  [:label(field.name), :whole(kind_code(field.kind))]
+}
+
+spec fn definition_values(definition: Definition) -> [Value] {
+  [Value.label(definition.title)] + definition.fields.flat_map(field_values)
+}
+
+pub spec fn defines(bytes: [u8], definition: Definition) -> Bool {
+  definition.fields.size > 0 and bytes == row_bytes(definition_values(definition))
+}
+
+// There's one value for each field, and it's of that field's kind.
+pub spec fn fits(values: [Value], definition: Definition) -> Bool {
+  values.size == definition.fields.size and every at, field in definition.fields {
+    match values[at] {
+      :label(_) => field.kind is :label
+      :whole(_) => field.kind is :whole
+      :tenths(_) => field.kind is :tenths
+    }
+  }
+}
+
 pub fn Value.kind(self) -> Kind {
   match self {
     :label(_) => :label
@@ -59,19 +112,47 @@ pub fn encode(values: [Value]) -> List<u8> {
 
 // Returns none unless the bytes are whole values from start to end.
 pub fn decode(bytes: [u8]) -> List<Value>? {
+  claim if result is some(values) { bytes == row_bytes(values) }
+  claim every values: List<Value> {
+    if bytes == row_bytes(values) { result == values }
+  }
+
   var values = List<Value>(), input = cursor.new(bytes)
-  while not input.is_at_end() { values.push(try read_value(edit input)) }
+  while not input.is_at_end() {
+    invariant bytes == row_bytes(values) + input.rest
+    invariant every whole: List<Value> {
+      if bytes == row_bytes(whole) { values.is_prefix_of(whole) }
+    }
+
+    values.push(try read_value(edit input))
+  }
+
   values
 }
 
 // Returns the values that are whole at the start of a record which was cut off.
 pub fn leading_values(bytes: [u8]) -> List<Value> {
+  claim row_bytes(result).is_prefix_of(bytes)
+  claim every next: Value {
+    not (row_bytes(result) + value_bytes(next)).is_prefix_of(bytes)
+  }
+
   var values = List<Value>(), input = cursor.new(bytes)
-  while read_value(edit input) is some(value) { values.push(value) }
+  while read_value(edit input) is some(value) {
+    invariant bytes == row_bytes(values) + input.rest
+
+    values.push(value)
+  }
+
   values
 }
 
 fn read_value(edit input: Cursor) -> Value? {
+  claim if result is some(value) { old input.rest == value_bytes(value) + input.rest }
+  claim every value: Value {
+    if value_bytes(value).is_prefix_of(old input.rest) { result == value }
+  }
+
   {
     marker = input.u8()
     if marker == whole_marker { return :whole(input.be16()) }
@@ -94,12 +175,36 @@ pub fn Definition.encode(self) -> List<u8> {
 }
 
 pub fn Definition.decode(bytes: [u8]) -> Definition? {
-  values = try decode(bytes)
+  claim if result is some(definition) { defines(bytes, definition) }
+  claim every definition: Definition {
+    if defines(bytes, definition) { result == definition }
+  }
+
+  Definition.of_values(try decode(bytes))
+}
+
+fn Definition.of_values(values: [Value]) -> Definition? {
+  claim if result is some(definition) {
+    definition.fields.size > 0 and values == definition_values(definition)
+  }
+
+  claim every definition: Definition {
+    if definition.fields.size > 0 and values == definition_values(definition) {
+      result == definition
+    }
+  }
+
   [:label(title), _, ..] = values else return none
-  var fields = List<Field>()
-  for pair in values[1..].chunks(2) {
-    [:label(name), :whole(code)] = pair else return none
+  var fields = List<Field>(), rest = values[1..]
+  while not rest.is_empty() {
+    invariant values[1..] == fields.flat_map(field_values) + rest
+    invariant every whole: Definition {
+      if values == definition_values(whole) { fields.is_prefix_of(whole.fields) }
+    }
+
+    [:label(name), :whole(code), ..] = rest else return none
     fields.push(Field { name, kind: try Kind.all.get(code) })
+    rest = rest[2..]
   }
 
   Definition { title, fields }
@@ -107,6 +212,11 @@ pub fn Definition.decode(bytes: [u8]) -> Definition? {
 
 // Returns a record's values, if it has one of the right kind for each field.
 pub fn Definition.read_row(self, bytes: [u8]) -> List<Value>? {
+  claim if result is some(values) { bytes == row_bytes(values) and fits(values, self) }
+  claim every values: List<Value> {
+    if bytes == row_bytes(values) and fits(values, self) { result == values }
+  }
+
   values = try decode(bytes)
   if values.map(value => value.kind()) == @fields.map(field => field.kind) { values } else { none }
 }
