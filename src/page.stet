@@ -36,6 +36,7 @@ pub data Header {
 // The records on a page, without their length bytes. `ending` and `beginning` are the halves of the
 // records that straddle its two edges.
 pub data Body { ending: List<u8> = [], records: List<List<u8>> = [], beginning: List<u8> = [] }
+  where ending.size <= body_size and beginning.size <= body_size
 
 // A damaged page has no body.
 pub data Page { header: Header, body: Body? }
@@ -164,6 +165,7 @@ pub fn decode(bytes: [u8]) -> Content {
 
 // Returns none if the records' lengths disagree with the boundaries that the header gives.
 fn split_body(header: Header, stored: [u8]) -> Body? {
+  require stored.size <= body_size
   claim if result is some(body) { lays_out(stored, header, body) }
   claim every body: Body {
     if lays_out(stored, header, body) { result == body }
