@@ -114,3 +114,23 @@ pub fn read(memory: Memory, chain: [Slot]) -> List<Finding> {
 pub fn Finding.whole_record(self) -> Record? {
   if self is :record(record) { record } else { none }
 }
+
+// A chain's first whole record is the first on its first page, if that has one.
+pub proof fn has_first_record(memory: Memory, chain: [Slot]) {
+  require chain.size > 0, memory.body(chain[0]) is some(body) and body.records.size > 0
+  claim found_on(memory, chain).filter_map(finding => finding.whole_record()).first() is some(first)
+    and memory.body(chain[0]) is some(body)
+    and first.bytes == body.records[0]
+
+  on_first = found_at(memory, chain, 0)
+  prove found_on(memory, chain)
+    == on_first + range_list(1, chain.size).flat_map(at => found_at(memory, chain, at))
+  at = Int(memory.header(chain[0])?.carried != 0)
+  found = found_on(memory, chain)
+  prove on_first[at] is :record(first)
+    and memory.body(chain[0]) is some(body)
+    and first.bytes == body.records[0]
+  prove found[at] == on_first[at]
+  prove found[..at].filter_map(finding => finding.whole_record()).size == 0
+  prove found == found[..at] + [found[at]] + found[at + 1..]
+}

@@ -54,10 +54,29 @@ spec fn is_sound(memory: Memory, session: Session) -> Bool {
     and (memory.header(session.pages[0]) is some(first) and first.link is none)
     and every row in session.rows {
       findings.is_vouched_for(memory, row.source)
-        and record.decode(row.source.bytes) == row.values
+        and row.source.bytes == record.row_bytes(row.values)
         and session.pages.has(row.source.begins_on)
         and session.pages.has(row.source.ends_on)
     }
+}
+
+// The fields are those that its own first page defines, and each row has a value for each of them.
+spec fn has_own_fields(memory: Memory, session: Session) -> Bool {
+  session.pages.first() is some(first)
+    and memory.body(first) is some(body)
+    and body.records.first() is some(opening)
+    and record.defines(opening, session.definition)
+    and every row in session.rows { record.fits(row.values, session.definition) }
+}
+
+// The rows are all the whole records on its pages after the definition, and the rest are losses.
+spec fn has_everything(memory: Memory, session: Session) -> Bool {
+  found = findings.found_on(memory, session.pages)
+  whole = found.filter_map(finding => finding.whole_record())
+  whole.size > 0
+    and record.defines(whole[0].bytes, session.definition)
+    and session.rows.map(row => row.source) == whole[1..]
+    and session.losses == found.filter(finding => finding is not :record(_))
 }
 
 spec fn is_current(memory: Memory, slot: Slot) -> Bool {
@@ -77,6 +96,22 @@ pub fn rescue(memory: Memory) -> Rescue {
   // No record is put together across an ambiguous join, in a session or out of one.
   claim every session in result.sessions { is_sound(memory, session) }
   claim every fragment in result.fragments { is_sound_fragment(memory, fragment) }
+
+  // A session's weighings are under the right names.
+  claim every session in result.sessions { has_own_fields(memory, session) }
+
+  // Nothing on a page is dropped, and it all stays in the order that it was written.
+  claim every session in result.sessions { has_everything(memory, session) }
+  claim every fragment in result.fragments {
+    fragment.findings == findings.found_on(memory, fragment.pages)
+  }
+
+  // No weighing is given twice, unless the scale wrote it twice.
+  claim every source: Record {
+    result.sessions.sum(session => session.rows.count(row => row.source == source))
+        + result.fragments.sum(fragment => fragment.findings.count_of(:record(source)))
+      <= findings.times_written(memory, source)
+  }
 
   // Each readable page is in one session or one fragment, once.
   claim every slot in 0..slot_count {
@@ -98,6 +133,13 @@ pub fn rescue(memory: Memory) -> Rescue {
       sessions.sum(session => times_in(session.pages, slot))
           + fragments.sum(fragment => times_in(fragment.pages, slot))
         == all_chains[..at].sum(done => times_in(done, slot))
+    }
+
+    invariant every source: Record {
+      sessions.sum(session => session.rows.count(row => row.source == source))
+          + fragments.sum(fragment => fragment.findings.count_of(:record(source)))
+        <= all_chains[..at].sum(done => times_in(done, source.ends_on))
+          * findings.times_written(memory, source)
     }
 
     (front, rest) = divide(memory, chain, current)
@@ -123,6 +165,20 @@ fn divide(memory: Memory, chain: [Slot], current: u16?) -> (Session?, Fragment?)
     (if result.0 is some(session) { times_in(session.pages, slot) } else { 0 })
         + (if result.1 is some(fragment) { times_in(fragment.pages, slot) } else { 0 })
       == times_in(chain, slot)
+  }
+
+  claim if result.0 is some(session) {
+    has_own_fields(memory, session) and has_everything(memory, session)
+  }
+
+  claim if result.1 is some(fragment) {
+    fragment.findings == findings.found_on(memory, fragment.pages)
+  }
+
+  claim every source: Record {
+    (if result.0 is some(session) { session.rows.count(row => row.source == source) } else { 0 })
+        + (if result.1 is some(fragment) { fragment.findings.count_of(:record(source)) } else { 0 })
+      <= times_in(chain, source.ends_on) * findings.times_written(memory, source)
   }
 
   proof chains.has_one_generation(memory, chain)
@@ -157,6 +213,8 @@ fn definition_on(memory: Memory, slot: Slot) -> Definition? {
 
 // A session's first record is its definition, and the rest are its weighings.
 fn weighings(found: [Finding]) -> List<Record> {
+  claim every source: Record { result.count_of(source) <= found.count_of(:record(source)) }
+
   var records = found.filter_map(finding => finding.whole_record())
   if not records.is_empty() { _ = records.remove(0) }
   records
@@ -177,12 +235,33 @@ fn pages_that_fit(memory: Memory, chain: [Slot], definition: Definition) -> Size
 
 fn session_of(memory: Memory, pages: [Slot], definition: Definition) -> Session {
   proved require is_chain(memory, pages)
+  proved require memory.body(pages[0]) is some(body)
+    and body.records.first() is some(opening)
+    and record.defines(opening, definition)
+  claim result.pages == pages and result.definition == definition
+  claim if memory.header(pages[0]) is some(first) and first.link is none {
+    is_sound(memory, result)
+  }
+
+  claim has_own_fields(memory, result)
+  claim has_everything(memory, result)
+  claim every source: Record {
+    result.rows.count(row => row.source == source)
+      <= times_in(pages, source.ends_on) * findings.times_written(memory, source)
+  }
 
   found = findings.read(memory, pages)
+  proof findings.has_first_record(memory, pages)
+  prove found.filter_map(finding => finding.whole_record()).size > 0
   rows = weighings(found).map(source => Row {
     source,
     values: definition.read_row(source.bytes) else panic("a session ends before any misfit"),
   })
+
+  prove rows.map(row => row.source) == weighings(found)
+  prove every source: Record {
+    rows.count(row => row.source == source) == weighings(found).count_of(source)
+  }
 
   Session { definition, pages, rows, losses: found.filter(finding => finding is not :record(_)) }
 }
