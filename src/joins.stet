@@ -38,6 +38,14 @@ pub spec fn is_certain(memory: Memory, before: Slot, after: Slot) -> Bool {
     })
 }
 
+pub spec fn has_certain_predecessor(memory: Memory, after: Slot) -> Bool {
+  any before in 0..slot_count { is_certain(memory, before, after) }
+}
+
+pub spec fn has_certain_successor(memory: Memory, before: Slot) -> Bool {
+  any after in 0..slot_count { is_certain(memory, before, after) }
+}
+
 fn continues(memory: Memory, before: Slot, after: Slot) -> Bool {
   claim result == agree(memory, before, after)
 
