@@ -119,6 +119,8 @@ pub fn Finding.whole_record(self) -> Record? {
 pub proof fn has_first_record(memory: Memory, chain: [Slot]) {
   require chain.size > 0, memory.body(chain[0]) is some(body) and body.records.size > 0
   claim found_on(memory, chain).filter_map(finding => finding.whole_record()).first() is some(first)
+    and first.begins_on == chain[0]
+    and first.ends_on == chain[0]
     and memory.body(chain[0]) is some(body)
     and first.bytes == body.records[0]
 
@@ -133,4 +135,13 @@ pub proof fn has_first_record(memory: Memory, chain: [Slot]) {
   prove found[at] == on_first[at]
   prove found[..at].filter_map(finding => finding.whole_record()).size == 0
   prove found == found[..at] + [found[at]] + found[at + 1..]
+}
+
+pub proof fn counts_whole_records(found: [Finding]) {
+  claim every record: Record {
+    found.filter_map(finding => finding.whole_record()).count_of(record)
+      == found.count_of(:record(record))
+  }
+
+  if found.size > 0 { counts_whole_records(found[..found.size - 1]) }
 }

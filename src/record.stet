@@ -72,6 +72,10 @@ pub spec fn fits(values: [Value], definition: Definition) -> Bool {
   }
 }
 
+pub spec fn is_row(bytes: [u8], definition: Definition) -> Bool {
+  any values: List<Value> { bytes == row_bytes(values) and fits(values, definition) }
+}
+
 pub fn Value.kind(self) -> Kind {
   match self {
     :label(_) => :label
@@ -213,6 +217,7 @@ fn Definition.of_values(values: [Value]) -> Definition? {
 // Returns a record's values, if it has one of the right kind for each field.
 pub fn Definition.read_row(self, bytes: [u8]) -> List<Value>? {
   claim if result is some(values) { bytes == row_bytes(values) and fits(values, self) }
+  claim (result is not none) == is_row(bytes, self)
   claim every values: List<Value> {
     if bytes == row_bytes(values) and fits(values, self) { result == values }
   }

@@ -1,5 +1,5 @@
 // Sorts the chains into recovered sessions and fragments.
-import ./chains { is_chain, times_in }
+import ./chains { is_chain, runs_to_the_end, times_in }
 import ./findings { Finding, Record }
 import ./joins
 import ./memory { Memory, Slot, slot_count }
@@ -85,6 +85,46 @@ spec fn is_current(memory: Memory, slot: Slot) -> Bool {
   }
 }
 
+// It's an intact first page, with a definition that all its other whole records fit.
+spec fn opens_session(memory: Memory, slot: Slot) -> Bool {
+  memory.header(slot) is some(header)
+    and header.link is none
+    and memory.body(slot) is some(body)
+    and body.records.size > 0
+    and any definition: Definition {
+      record.defines(body.records[0], definition)
+        and every bytes in body.records[1..] { record.is_row(bytes, definition) }
+    }
+}
+
+// A record that ends on this page doesn't fit the fields.
+spec fn has_misfit(memory: Memory, slot: Slot, definition: Definition) -> Bool {
+  any misfit: Record {
+    misfit.ends_on == slot
+      and findings.is_vouched_for(memory, misfit)
+      and not record.is_row(misfit.bytes, definition)
+  }
+}
+
+spec fn stops_with_cause(memory: Memory, session: Session) -> Bool {
+  session.pages.last() is some(last) and every next in 0..slot_count {
+    if joins.is_certain(memory, last, next) { has_misfit(memory, next, session.definition) }
+  }
+}
+
+spec fn may_be_in_loop(memory: Memory, pages: [Slot]) -> Bool {
+  pages.size == 1 and joins.has_certain_predecessor(memory, pages[0])
+}
+
+// It's only called erased if it is, it couldn't have been a session, and it isn't cut short.
+spec fn is_apart_with_cause(memory: Memory, fragment: Fragment) -> Bool {
+  fragment.pages.first() is some(first)
+    and (fragment.reason is :erased) == not is_current(memory, first)
+    and not (is_current(memory, first) and opens_session(memory, first))
+    and (runs_to_the_end(memory, fragment.pages)
+      or (may_be_in_loop(memory, fragment.pages) and fragment.reason is not :wrong_fields))
+}
+
 // A fragment is held to the same standard for its joins and its whole records.
 spec fn is_sound_fragment(memory: Memory, fragment: Fragment) -> Bool {
   is_chain(memory, fragment.pages) and every finding in fragment.findings {
@@ -125,6 +165,10 @@ pub fn rescue(memory: Memory) -> Rescue {
     every slot in session.pages { is_current(memory, slot) }
   }
 
+  // Nothing is kept out of a session without cause.
+  claim every session in result.sessions { stops_with_cause(memory, session) }
+  claim every fragment in result.fragments { is_apart_with_cause(memory, fragment) }
+
   current = memory.current_generation()
   var sessions = List<Session>(), fragments = List<Fragment>()
   all_chains = chains.rebuild(memory)
@@ -154,6 +198,10 @@ pub fn rescue(memory: Memory) -> Rescue {
 // A chain is a session as far as its records fit its fields, and a fragment from there on.
 fn divide(memory: Memory, chain: [Slot], current: u16?) -> (Session?, Fragment?) {
   proved require is_chain(memory, chain)
+  proved require runs_to_the_end(memory, chain) or may_be_in_loop(memory, chain)
+  proved require is_current(memory, chain[0]) == (memory.header(chain[0])?.generation == current)
+  claim if result.0 is some(session) { stops_with_cause(memory, session) }
+  claim if result.1 is some(fragment) { is_apart_with_cause(memory, fragment) }
   claim if result.0 is some(session) {
     is_sound(memory, session) and every slot in session.pages {
       memory.header(slot) is some(header) and header.generation == current
@@ -213,19 +261,44 @@ fn definition_on(memory: Memory, slot: Slot) -> Definition? {
 
 // A session's first record is its definition, and the rest are its weighings.
 fn weighings(found: [Finding]) -> List<Record> {
-  claim every source: Record { result.count_of(source) <= found.count_of(:record(source)) }
+  claim every source: Record {
+    result.count_of(source)
+        + Int(found.filter_map(finding => finding.whole_record()).first() == source)
+      == found.count_of(:record(source))
+  }
 
   var records = found.filter_map(finding => finding.whole_record())
+  proof findings.counts_whole_records(found)
+  spec whole = records
   if not records.is_empty() { _ = records.remove(0) }
+  prove whole.size == 0 or whole == [whole[0]] + records
   records
 }
 
 fn pages_that_fit(memory: Memory, chain: [Slot], definition: Definition) -> Size {
   proved require is_chain(memory, chain)
+  proved require memory.header(chain[0]) is some(first) and first.link is none
+  proved require memory.body(chain[0]) is some(body) and body.records.size > 0
   claim result <= chain.size
+  claim if result < chain.size { has_misfit(memory, chain[result], definition) }
+  claim if result == 0 {
+    memory.body(chain[0]) is some(body)
+      and any bytes in body.records[1..] { not record.is_row(bytes, definition) }
+  }
 
-  for weighing in weighings(findings.read(memory, chain)) {
+  proof findings.has_first_record(memory, chain)
+  prove every i in 1..chain.size { chain[i] != chain[0] }
+  prove times_in(chain, chain[0]) == 1
+  found = findings.read(memory, chain)
+  for weighing in weighings(found) {
     if definition.read_row(weighing.bytes) is none {
+      prove found.has(:record(weighing))
+      prove if weighing.ends_on == chain[0] { weighing.begins_on == chain[0] }
+      prove weighings(found).count_of(weighing) >= 1
+      prove if weighing.ends_on == chain[0] {
+        memory.body(chain[0]) is some(body) and body.records[1..].count_of(weighing.bytes) >= 1
+      }
+
       return chain.find(weighing.ends_on) else panic("a record ends in its own chain")
     }
   }
