@@ -145,3 +145,13 @@ pub proof fn counts_whole_records(found: [Finding]) {
 
   if found.size > 0 { counts_whole_records(found[..found.size - 1]) }
 }
+
+pub proof fn lists_damage(memory: Memory, chain: [Slot], slot: Slot) {
+  claim if chain.has(slot) and memory.body(slot) is none {
+    found_on(memory, chain).has(:damaged_page(slot))
+  }
+
+  if chain.find(slot) is some(at) and memory.body(slot) is none {
+    prove found_at(memory, chain, at) == [Finding.damaged_page(slot)]
+  }
+}

@@ -43,6 +43,11 @@ pub fn Rescue.erased(self) -> List<Fragment> {
 
 // Nothing current is missing. An unreadable page counts, since it could have been a whole session.
 pub fn Rescue.is_complete(self, memory: Memory) -> Bool {
+  claim result
+    == ((every session in @sessions { session.is_complete(memory) })
+      and (every fragment in @fragments { fragment.reason is :erased })
+      and every slot in 0..slot_count { memory.contents[slot] is not :unreadable })
+
   @sessions.all(session => session.is_complete(memory))
     and @uncertain().is_empty()
     and memory.unreadable().is_empty()
@@ -193,6 +198,37 @@ pub fn rescue(memory: Memory) -> Rescue {
 
   sessions.sort_by(session => session.definition.title[..])
   Rescue { sessions, fragments }
+}
+
+// A rescue is never called complete while a page is unreadable, or while a current page is damaged
+// or outside the sessions, or a session was never closed.
+pub proof fn complete_means_nothing_is_missing(memory: Memory, slot: Slot) {
+  claim if rescue(memory) returns rescued and rescued.is_complete(memory) {
+    memory.contents[slot] is not :unreadable
+      and (every session in rescued.sessions {
+        session.losses.size == 0
+          and session.pages.last() is some(last)
+          and memory.header(last)?.is_last == true
+      })
+      and (not is_current(memory, slot)
+        or (memory.body(slot) is not none
+          and any session in rescued.sessions { session.pages.has(slot) }))
+  }
+
+  if rescue(memory) returns rescued and rescued.is_complete(memory) and is_current(memory, slot) {
+    prove every fragment in rescued.fragments { fragment.reason is :erased }
+    prove every fragment in rescued.fragments { not fragment.pages.has(slot) } by {
+      chains.has_one_generation(memory, fragment.pages)
+    }
+
+    prove rescued.fragments.sum(fragment => times_in(fragment.pages, slot)) == 0
+    prove any session in rescued.sessions { session.pages.has(slot) }
+    prove every session in rescued.sessions {
+      if session.pages.has(slot) { memory.body(slot) is not none }
+    } by {
+      findings.lists_damage(memory, session.pages, slot)
+    }
+  }
 }
 
 // A chain is a session as far as its records fit its fields, and a fragment from there on.
