@@ -76,6 +76,15 @@ pub spec fn is_row(bytes: [u8], definition: Definition) -> Bool {
   any values: List<Value> { bytes == row_bytes(values) and fits(values, definition) }
 }
 
+// A value as the foreman reads it.
+pub spec fn shown(value: Value) -> [u8] {
+  match value {
+    :label(label) => label.bytes
+    :whole(number) => signed_decimal(number)
+    :tenths(number) => signed_decimal(number / 10) + ['.', '0' + u8(number % 10)]
+  }
+}
+
 pub fn Value.kind(self) -> Kind {
   match self {
     :label(_) => :label
@@ -85,6 +94,8 @@ pub fn Value.kind(self) -> Kind {
 }
 
 pub fn Value.cell(self) -> Text {
+  claim result.bytes == shown(self)
+
   match self {
     :label(label) => label
     :whole(number) => "{number}"

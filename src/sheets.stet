@@ -16,8 +16,32 @@ data Line { remarks: List<Text> = [], values: List<Value> = [] }
 const remark_columns: List<Text> = ["source", "why", "pages", "found", "bytes"]
 const separators = ascii_set_where(byte => not byte.is_letter() and not byte.is_digit())
 
+// They're the same, apart from the quotes and apostrophes that a CSV writer may add.
+spec fn reads_as(text: [u8], plain: [u8]) -> Bool { csv.appends_ignoring_quotes(text, "", plain) }
+
+spec fn with_commas(values: [Value]) -> [u8] {
+  last = values.last() else return []
+  if values.size == 1 { return record.shown(last) }
+  with_commas(values[..values.size - 1]) + [','] + record.shown(last)
+}
+
+spec fn plain_line(values: [Value]) -> [u8] { with_commas(values) + "\r\n".bytes }
+
+// The text is the session's field names, and then its rows.
+pub spec fn shows_session(text: Str, session: Session) -> Bool {
+  names = session.definition.fields.map(field => Value.label(field.name))
+  reads_as(text.bytes, plain_line(names) + session.rows.flat_map(row => plain_line(row.values)))
+}
+
 // Sessions and fragments have the numbers that the report gives them.
 pub fn export(memory: Memory, rescued: Rescue) -> List<Sheet> {
+  // Each session has a sheet under its own number and title, with its weighings and no others.
+  claim result.size == rescued.sessions.size + 2
+  claim every at, session in rescued.sessions {
+    result[at].name == file_name(at + 1, session.definition.title)
+      and shows_session(result[at].text, session)
+  }
+
   var sheets = List<Sheet>(), uncertain = List<Line>(), erased = List<Line>()
   for at, session in rescued.sessions {
     name = file_name(at + 1, session.definition.title)
@@ -51,8 +75,25 @@ fn file_name(number: Int, title: Str) -> Text {
 }
 
 fn session_sheet(session: Session) -> Text {
+  claim shows_session(result, session)
+
   var text = Line { values: field_names(session.definition) }.to_csv()
-  for row in session.rows { text.add(Line { values: row.values }.to_csv()) }
+  spec heading = plain_line(field_names(session.definition))
+  for at, row in session.rows {
+    invariant reads_as(
+      text.bytes,
+      heading + session.rows[..at].flat_map(done => plain_line(done.values)),
+    )
+
+    line = Line { values: row.values }.to_csv()
+    proof reads_in_parts(text.bytes, line.bytes)
+    proof reads_in_parts(
+      heading + session.rows[..at].flat_map(done => plain_line(done.values)),
+      plain_line(row.values),
+    )
+    text.add(line)
+  }
+
   text
 }
 
@@ -68,14 +109,42 @@ fn findings_sheet(all_lines: [Line]) -> Text {
 // A column can hold a tag on one line and a weight on the next, so each line has its own formats.
 // `:words` keeps a spreadsheet from turning the tag 007 into 7, or 3-4 into a date.
 fn Line.to_csv(self, padding: Size = 0) -> Text {
+  claim if @remarks.is_empty() and padding == 0 { reads_as(result.bytes, plain_line(@values)) }
+
   var formats = List.filled(@remarks.size, ColumnFormat.general)
   for value in @values {
     formats.push(if value is :label(_) { :words } else { :general })
   }
 
   var writer = csv.Writer.for_people(',', formats)
-  writer.write_row(@remarks + @values.map(value => value.cell()) + List.filled(padding, ""))
+  cells = @remarks + @values.map(value => value.cell()) + List.filled(padding, "")
+  writer.write_row(cells)
+  prove csv.appends_ignoring_quotes(
+    writer.pending_text(),
+    "",
+    csv.join_cells(cells, cells.size, ',') + "\r\n",
+  )
+  prove if @remarks.is_empty() and padding == 0 {
+    csv.join_cells(cells, cells.size, ',') == with_commas(@values)
+  } by {
+    cells_show_values(cells, @values, cells.size)
+  }
+
   writer.take_text()
+}
+
+proof fn reads_in_parts(front: [u8], back: [u8]) {
+  claim csv.appends_ignoring_quotes(front + back, front, back)
+
+  if back.size > 0 { reads_in_parts(front, back[..back.size - 1]) }
+}
+
+proof fn cells_show_values(cells: [Text], values: [Value], count: Int) {
+  require cells.size == values.size, 0 <= count <= cells.size
+  require every at, value in values { cells[at].bytes == record.shown(value) }
+  claim csv.join_cells(cells, count, ',') == with_commas(values[..count])
+
+  if count > 0 { cells_show_values(cells, values, count - 1) }
 }
 
 fn field_names(definition: Definition) -> List<Value> {
