@@ -94,6 +94,12 @@ fn check_key_path(key: Path, dump: Path) {
 }
 
 fn load(path: Path) -> Memory {
+  claim if succeeds {
+    any io.read(from, _) returned dump {
+      from == path and dump.size <= dump_size and result == Memory.read(dump)
+    }
+  }
+
   dump = io.read(path, max_bytes: dump_size) catch e {
     hint = if e.reason is :too_large { ": a dump has {dump_size.with_commas()} bytes" } else { "" }
     fail Failure.refused("{e}{hint}")
@@ -120,6 +126,12 @@ fn print(text: Str) {
 }
 
 fn scan(dump: Path) -> u8 {
+  claim if succeeds {
+    any load(path) returned loaded {
+      path == dump and (result == 0) == rescue.rescue(loaded).is_complete(loaded)
+    }
+  }
+
   loaded = load(dump)
   rescued = rescue.rescue(loaded)
   print(report.summarize(loaded, rescued))
@@ -127,6 +139,19 @@ fn scan(dump: Path) -> u8 {
 }
 
 fn export(dump: Path, folder: Path) -> u8 {
+  // What's saved, and the exit code, come from the rescue of this dump.
+  claim before save_export(to, all_sheets, _) {
+    to == folder and any load(path) returned loaded {
+      path == dump and all_sheets == sheets.export(loaded, rescue.rescue(loaded))
+    }
+  }
+
+  claim if succeeds {
+    save_export returned _ and any load(path) returned loaded {
+      path == dump and (result == 0) == rescue.rescue(loaded).is_complete(loaded)
+    }
+  }
+
   loaded = load(dump)
   rescued = rescue.rescue(loaded)
   summary = report.summarize(loaded, rescued)
@@ -141,12 +166,23 @@ fn export(dump: Path, folder: Path) -> u8 {
 // The folder has to be empty, or another dump's sessions could pass for this one's. The report is
 // saved last, so that an export which has one is finished.
 fn save_export(folder: Path, all_sheets: [Sheet], summary: Str) {
+  // Each sheet is saved under its own name.
+  claim if succeeds {
+    every sheet in all_sheets {
+      any io.save_new(path, text, _) returned _ {
+        path == sheet_path(folder, sheet) and text == sheet.text.bytes
+      }
+    }
+  }
+
   io.make_folders(folder)
   _lock = io.lock("{folder}/")
   if not io.list_names(folder).is_empty() { fail io.error(folder, :not_empty) }
-  for sheet in all_sheets { io.save_new("{folder}/{sheet.name}", sheet.text) }
+  for sheet in all_sheets { io.save_new(sheet_path(folder, sheet), sheet.text) }
   io.save_new("{folder}/report.txt", summary)
 }
+
+fn sheet_path(folder: Path, sheet: Sheet) -> Path { "{folder}/{sheet.name}" }
 
 fn run(command: Command) -> u8 {
   match command {

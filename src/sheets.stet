@@ -162,6 +162,13 @@ fn lines(memory: Memory, source: Str, why: Str, found: [Finding]) -> List<Line> 
 
 // The remarks are the pages, what was found, and its bytes unless the values say it all.
 fn describe(memory: Memory, finding: Finding) -> Line {
+  // A half gives no value that isn't whole on its own page, and a second half gives none at all.
+  claim match finding {
+    :record(_) => true
+    :first_half(_, bytes) => record.row_bytes(result.values).is_prefix_of(bytes)
+    :second_half(_, _) | :damaged_page(_) => result.values.size == 0
+  }
+
   match finding {
     :record(found) => describe_record(memory, found)
     :first_half(slot, bytes) => Line {
