@@ -14,8 +14,9 @@ expect_exit() {
   fi
 }
 
-# Makes a sample with these options, and exports it to the folder $1. Fails if any exported row isn't
-# in the key. Every sample has a session that was never closed, so the export exits with 1.
+# Makes a sample with these options, and exports it to the folder $1. Fails unless the export agrees
+# with the key, and lists the weighings that it lacks in the file missing. Every sample has a session
+# that was never closed, so the export exits with 1.
 rescue() {
   name=$1
   shift
@@ -28,6 +29,7 @@ rescue() {
   for sheet in "$name"/session-*.csv; do tail -n +2 "$sheet"; done | sort > recovered
   test -s recovered
   test -z "$(comm -13 weighed recovered)"
+  awk -F, -f "$(dirname "$0")/compare.awk" "$name.key" "$name/report.txt" "$name"/*.csv > missing
 }
 
 rescue week
@@ -36,6 +38,12 @@ rescue week
 rescue healthy --damage 0 --crossings 0
 test "$(grep -c ', complete$' out)" -eq 6
 test "$(comm -23 weighed recovered | grep -vc '^T6-')" -eq 0
+unwritten=$(wc -l < missing)
+
+# At each crossing, two records are cut in half. The rest of those sessions is in fragments.csv.
+rescue crossed --damage 0 --crossings 2
+test "$(grep -c ',second half,' crossed/fragments.csv)" -eq 4
+test "$(wc -l < missing)" -eq "$((unwritten + 4))"
 
 # A memory that's nearly full, and one with a session on every page.
 rescue full --sessions 30 --head 180 --crossings 100
@@ -46,3 +54,8 @@ test "$(ls many | wc -l)" -eq 1027
 
 expect_exit 2 export week.dump -o week
 expect_exit 2 scan /dev/null
+
+# A link can give the key the dump's own path.
+ln -s . here
+expect_exit 2 sample -o same --key here/same
+test ! -e same
