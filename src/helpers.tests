@@ -1,4 +1,5 @@
 // Builds memories by hand for the tests of other modules.
+import csv
 import ./memory { Memory, Slot, slot_count }
 import ./page { Body, Content, Header, Page }
 import ./record { Definition, Field, Label }
@@ -54,4 +55,9 @@ pub fn dump_of(pages: [(Slot, Content)]) -> List<u8> {
     :written(Page { header, body }) =>
       page.encode(header, body else panic("damage the bytes instead"))
   })
+}
+
+// Reads a sheet back, without the marks that protect its cells from a spreadsheet.
+pub fn cells_of(sheet: Str) -> List<List<Text>> {
+  csv.rows(sheet, ',').map(row => row.map(cell => csv.unescape_formula(cell)))
 }

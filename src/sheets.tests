@@ -1,6 +1,7 @@
-import ./helpers { closing, damaged, intact, memory_of, opening, weighing }
+import ./helpers { cells_of, closing, damaged, intact, memory_of, opening, weighing }
 import ./memory { Slot }
 import ./page { Body, Content, Header }
+import ./record { Field, Label }
 
 fn exported(pages: [(Slot, Content)]) -> Map<Text, List<Text>> {
   dump = memory_of(pages)
@@ -55,6 +56,36 @@ test "erased pages have a sheet of their own" {
 test "a spreadsheet won't run or change a tag" {
   sheets = exported([(5, opening("S", "=1+1", "007")), (7, closing(5, 1, weighing("a,b", 2)))])
   expect sheets["session-01-s.csv"][1..] == [`"'=1+1","300.0"`, `"'007","0.1"`, `"a,b",0.2`]
+}
+
+// What only stands out in a CSV file, such as a quote or nothing at all, comes up often.
+type Piece = quote | apostrophe | comma | equals | space | zero | letter
+type Pieces = List<Piece> where it.size <= 4
+
+fn label_of(pieces: [Piece]) -> Label {
+  pieces.map(piece => ["\"", "'", ",", "=", " ", "0", "A"][Int(piece)]).join("")
+}
+
+test "any field's name and tag read back from a sheet" (name: Pieces, tag: Pieces) {
+  definition = Definition { title: "S", fields: [Field { name: label_of(name), kind: :label }] }
+  records = [definition.encode(), record.encode([:label(label_of(tag))])]
+  dump = memory_of([(0, intact(Header { generation: 1, is_last: true }, Body { records }))])
+  expect cells_of(export(dump, rescue.rescue(dump))[0].text)
+    == [["{label_of(name)}"], ["{label_of(tag)}"]]
+}
+
+test "a page that doesn't fit the fields is listed, as is a record cut at its length byte" {
+  sheets = exported([
+    (5, opening("Steers", "S1", "S2")),
+    (7, closing(5, 5200, record.encode([:whole(1)]))),
+    (9, intact(Header { generation: 2, counter: 1, link: 99, owed: 3 })),
+  ])
+  expect sheets["fragments.csv"][1..] == [
+    "session 1,the session is incomplete,5,first half,0x025332,S2",
+    "fragment 1,a record doesn't fit the session's fields,7,second half,0x811450,",
+    "fragment 1,a record doesn't fit the session's fields,7,record,,1",
+    "fragment 2,the page before is lost,9,first half,,",
+  ]
 }
 
 expect file_name(3, "../Cow check/") == "session-03-cow-check.csv"

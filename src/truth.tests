@@ -1,15 +1,23 @@
 // Rescues generated samples, and compares what comes out with what was really weighed.
+import ./helpers { cells_of }
 import ./joins
 import ./memory { Memory, Slot, dump_size }
 import ./record { Value }
 import ./rescue
 import ./sample { Percent, Plan, Sample, Truth }
+import ./sheets
 
 type Sessions = Int where 1 <= it <= 20
 type Head = Int where 0 <= it <= 200
 
 // A weighing, and the pages that hold its first and last bytes.
 data Placed { values: List<Value>, begins_on: Slot, ends_on: Slot }
+
+fn Placed.cells(self) -> List<Text> { @values.map(value => value.cell()) }
+
+fn Placed.pages(self) -> Text {
+  if @begins_on == @ends_on { "{@begins_on}" } else { "{@begins_on} > {@ends_on}" }
+}
 
 // Works that out from byte offsets alone: a session is one stream, cut every 112 bytes.
 fn placed_rows(truth: Truth) -> List<Placed> {
@@ -47,6 +55,7 @@ fn check_against_truth(made: Sample, size: Size = dump_size) {
     }
   }
 
+  all_sheets = sheets.export(dump, rescued)
   for at, truth in recoverable {
     var kept = 1
     while kept < truth.slots.size
@@ -60,15 +69,29 @@ fn check_against_truth(made: Sample, size: Size = dump_size) {
     expected =
       placed_rows(truth).filter(row => session.pages.has(row.ends_on) and is_readable(dump, row))
     expect session.rows.map(row => row.values) == expected.map(row => row.values)
+
+    // So does the file that has its title.
+    words = truth.weighings.definition.title.lower_ascii().replace(" ", "-")
+    expect all_sheets[at].name == "session-{(at + 1).zero_pad(2)}-{words}.csv"
+    expect cells_of(all_sheets[at].text)
+      == [truth.weighings.definition.fields.map(field => "{field.name}")]
+        + expected.map(row => row.cells())
   }
 
-  // Every other weighing that can be read is in a fragment.
+  // Every other weighing that can be read is in a fragment, and fragments.csv has just those.
+  var due = List<List<Text>>()
   for truth in made.current {
     for row in placed_rows(truth) {
       is_in_session = rescued.sessions.any(session => session.pages.has(row.ends_on))
       expect in_fragments.has(row) == (is_readable(dump, row) and not is_in_session)
+      if is_readable(dump, row) and not is_in_session { due.push([row.pages()] + row.cells()) }
     }
   }
+
+  listed = cells_of(all_sheets[recoverable.size].text).filter(line => line[3] == "record")
+  expect all_sheets[recoverable.size].name == "fragments.csv"
+  expect listed.map(line => [line[2]] + line[5..].filter(cell => not cell.is_empty())).sorted()
+    == due.sorted()
 
   check_fragments(made, rescued)
 }
