@@ -1,6 +1,8 @@
 // Dumps whose checksums are right, but which no scale would write.
-import ./helpers { damaged, definition, intact, memory_of, weighing }
-import ./memory { Slot }
+import codec
+import ./findings { Finding }
+import ./helpers { cells_of, damaged, definition, intact, memory_of, weighing }
+import ./memory { Memory, Slot, slot_count }
 import ./page { Body, Content, Header }
 import ./report
 import ./rescue
@@ -46,12 +48,88 @@ fn Scribble.content(self) -> Content {
   })
 }
 
-test "any pages can be reported and exported" (scribbles: List<Scribble>, unreadable: Few?) {
+fn scribbled(scribbles: [Scribble], unreadable: Few?) -> Memory {
   var pages = scribbles.map(one => (Slot(256 * one.bank + one.position), one.content()))
   if unreadable is some(position) { pages.push((Slot(768 + position), :unreadable)) }
-  dump = memory_of(pages)
+  memory_of(pages)
+}
+
+test "any pages can be reported and exported" (scribbles: List<Scribble>, unreadable: Few?) {
+  dump = scribbled(scribbles, unreadable)
   rescued = rescue.rescue(dump)
   expect report.summarize(dump, rescued).starts_with("Recovered ")
   names = sheets.export(dump, rescued).map(sheet => sheet.name)
   expect Set.of(names).size == rescued.sessions.size + 2
+}
+
+// The page numbers that a part of the report lists. None of these lists is long enough to wrap.
+fn listed_pages(text: Str) -> List<Int> {
+  lists = text.lines().filter_map(line => line.strip_prefix("   pages: "))
+  lists.flat_map(list => list.replace(",", "").words().filter_map(word => word.to_int())).sorted()
+}
+
+test "the report lists each page once, or counts it as erased or blank" (
+  scribbles: List<Scribble>,
+  unreadable: Few?,
+) {
+  dump = scribbled(scribbles, unreadable)
+  slots = List.filled_by(slot_count, slot => slot)
+  highest = slots.filter_map(slot => dump.header(slot)?.generation).max()
+  readable = slots.filter(slot => dump.header(slot) is not none)
+  current = readable.filter(slot => dump.header(slot)?.generation == highest)
+  lost = slots.filter(slot => dump.contents[slot] is :unreadable)
+
+  text = report.summarize(dump, rescue.rescue(dump))
+  (chains, rest) = text.cut_text("Unreadable pages")
+  expect listed_pages(chains) == current
+  expect listed_pages(rest else "") == lost
+  blank = slot_count - readable.size - lost.size
+  expect text.contains(
+    " {readable.size - current.size} erased, {lost.size} unreadable, {blank} blank."
+  )
+}
+
+// The columns source, pages and found, where every kind of whole record is just "whole".
+fn due_lines(source: Str, found: [Finding]) -> List<Text> {
+  found.map(finding => match finding {
+    :record(whole) if whole.begins_on == whole.ends_on => "{source}|{whole.ends_on}|whole"
+    :record(whole) => "{source}|{whole.begins_on} > {whole.ends_on}|whole"
+    :first_half(slot, bytes) => "{source}|{slot}|first half 0x{codec.hex(bytes)}"
+    :second_half(slot, bytes) => "{source}|{slot}|second half 0x{codec.hex(bytes)}"
+    :damaged_page(slot) => "{source}|{slot}|damaged page "
+  })
+}
+
+fn lines_in(all_sheets: [sheets.Sheet], name: Str) -> List<Text> {
+  sheet = all_sheets.first_where(each => each.name == name) else panic("there's no {name}")
+  cells_of(sheet.text)[1..].map(cells => {
+    is_whole = cells[3] is "record" | "fields" | "malformed record"
+    "{cells[0]}|{cells[2]}|{if is_whole { "whole" } else { "{cells[3]} {cells[4]}" }}"
+  })
+}
+
+test "all that isn't a session's row has a line, under the report's number" (
+  scribbles: List<Scribble>,
+  unreadable: Few?,
+) {
+  dump = scribbled(scribbles, unreadable)
+  rescued = rescue.rescue(dump)
+  var uncertain = List<Text>(), erased = List<Text>(), uncertain_count = 0, erased_count = 0
+  for at, session in rescued.sessions {
+    uncertain.append(due_lines("session {at + 1}", session.losses))
+  }
+
+  for fragment in rescued.fragments {
+    if fragment.reason is :erased {
+      erased_count += 1
+      erased.append(due_lines("erased {erased_count}", fragment.findings))
+    } else {
+      uncertain_count += 1
+      uncertain.append(due_lines("fragment {uncertain_count}", fragment.findings))
+    }
+  }
+
+  all_sheets = sheets.export(dump, rescued)
+  expect lines_in(all_sheets, "fragments.csv") == uncertain
+  expect lines_in(all_sheets, "erased.csv") == erased
 }

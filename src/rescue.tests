@@ -24,6 +24,16 @@ test "sessions are recovered whole, in the order of their titles" {
   expect rescued.fragments == [] and rescued.sessions.all(session => session.losses == [])
 }
 
+test "sessions with one title are in the order of their first pages" {
+  rescued = rescue(memory_of([
+    (900, opening("Steers", "C1", "C2")),
+    (6, opening("Steers", "B1", "B2")),
+    (5, opening("Steers", "A1", "A2")),
+    (1, closing(900 % 256, 5200, weighing("C3", 5300))),
+  ]))
+  expect rescued.sessions.map(session => session.pages[0]) == [5, 6, 900]
+}
+
 test "where two sessions could swap their endings, neither animal gets a weight" {
   rescued = rescue(memory_of([
     (5, opening("Steers", "S1", "S2")),
@@ -79,4 +89,18 @@ test "a page whose records don't fit the fields is cut off, with the weight that
   expect rescued.tables() == ["Steers: S1=300.0"]
   expect rescued.leftovers() == [(:wrong_fields, [7]), (:wrong_fields, [9])]
   expect rescued.fragments[0].findings[0] is :second_half(7, _)
+}
+
+test "pages that link in a loop give no weighing across any of their joins" {
+  body = Body { ending: record.encode([:tenths(1)]), beginning: record.encode([:label("A")]) }
+  rescued = rescue(memory_of(List.filled_by(16, at => {
+    header = Header { generation: 2, counter: at, link: u8((at + 15) % 16), carried: 3, owed: 3 }
+    (Slot(at), intact(header, body))
+  })))
+
+  expect rescued.sessions == [] and rescued.fragments.size == 16
+  for fragment in rescued.fragments {
+    expect fragment.reason is :ambiguous_join
+    expect fragment.findings is [:second_half(_, _), :first_half(_, _)]
+  }
 }
