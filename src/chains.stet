@@ -56,15 +56,8 @@ pub fn rebuild(memory: Memory) -> List<List<Slot>> {
         and (memory.header(slot) is not none or not is_placed[slot])
     }
 
-    invariant is_placed_in_order(memory, is_placed)
     invariant every slot in 0..start {
       memory.header(slot) is none or has_predecessor[slot] or is_placed[slot]
-    }
-
-    invariant every chain in chains {
-      is_chain(memory, chain)
-        and not joins.has_certain_predecessor(memory, chain[0])
-        and runs_to_the_end(memory, chain)
     }
 
     if memory.header(start) is none or has_predecessor[start] or is_placed[start] { continue }

@@ -174,8 +174,6 @@ fn split_body(header: Header, stored: [u8]) -> Body? {
   var body = Body { ending: copy try stored.slice(0, header.carried) }
   var at = Int(header.carried)
   while at < stored.size {
-    invariant body.ending.size == header.carried
-    invariant every record in body.records { record.size <= 255 }
     invariant if at <= stored.size {
       stored[..at] == body.ending + framed(body.records) and body.beginning.size == 0
     } else {

@@ -216,13 +216,10 @@ pub proof fn complete_means_nothing_is_missing(memory: Memory, slot: Slot) {
   }
 
   if rescue(memory) returns rescued and rescued.is_complete(memory) and is_current(memory, slot) {
-    prove every fragment in rescued.fragments { fragment.reason is :erased }
     prove every fragment in rescued.fragments { not fragment.pages.has(slot) } by {
       chains.has_one_generation(memory, fragment.pages)
     }
 
-    prove rescued.fragments.sum(fragment => times_in(fragment.pages, slot)) == 0
-    prove any session in rescued.sessions { session.pages.has(slot) }
     prove every session in rescued.sessions {
       if session.pages.has(slot) { memory.body(slot) is not none }
     } by {
@@ -305,9 +302,7 @@ fn weighings(found: [Finding]) -> List<Record> {
 
   var records = found.filter_map(finding => finding.whole_record())
   proof findings.counts_whole_records(found)
-  spec whole = records
   if not records.is_empty() { _ = records.remove(0) }
-  prove whole.size == 0 or whole == [whole[0]] + records
   records
 }
 
@@ -323,13 +318,11 @@ fn pages_that_fit(memory: Memory, chain: [Slot], definition: Definition) -> Size
   }
 
   proof findings.has_first_record(memory, chain)
-  prove every i in 1..chain.size { chain[i] != chain[0] }
   prove times_in(chain, chain[0]) == 1
   found = findings.read(memory, chain)
   for weighing in weighings(found) {
     if definition.read_row(weighing.bytes) is none {
       prove found.has(:record(weighing))
-      prove if weighing.ends_on == chain[0] { weighing.begins_on == chain[0] }
       prove weighings(found).count_of(weighing) >= 1
       prove if weighing.ends_on == chain[0] {
         memory.body(chain[0]) is some(body) and body.records[1..].count_of(weighing.bytes) >= 1

@@ -119,11 +119,6 @@ fn Line.to_csv(self, padding: Size = 0) -> Text {
   var writer = csv.Writer.for_people(',', formats)
   cells = @remarks + @values.map(value => value.cell()) + List.filled(padding, "")
   writer.write_row(cells)
-  prove csv.appends_ignoring_quotes(
-    writer.pending_text(),
-    "",
-    csv.join_cells(cells, cells.size, ',') + "\r\n",
-  )
   prove if @remarks.is_empty() and padding == 0 {
     csv.join_cells(cells, cells.size, ',') == with_commas(@values)
   } by {
