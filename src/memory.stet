@@ -30,12 +30,23 @@ pub fn Memory.read(dump: [u8]) -> Memory {
   }
 }
 
+// The other modules' claims see the pages through this and `body`, so each has a claim of its own.
 pub fn Memory.header(self, slot: Slot) -> Header? {
+  claim match @contents[slot] {
+    :written(written) => result == written.header
+    :blank | :unreadable => result is none
+  }
+
   if @contents[slot] is :written(written) { written.header } else { none }
 }
 
 // Returns none unless the page is intact.
 pub fn Memory.body(self, slot: Slot) -> read Body? {
+  claim match @contents[slot] {
+    :written(written) => result == written.body
+    :blank | :unreadable => result is none
+  }
+
   :written(written) = @contents[slot] else return none
   written.body
 }
