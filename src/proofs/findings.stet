@@ -29,7 +29,6 @@ proof fn finds_first_record(found: [Finding], at: Int) {
   claim found[at] is :record(first)
     and found.filter_map(finding => finding.whole_record()).first() == first
 
-  prove found[..at].filter_map(finding => finding.whole_record()).size == 0
   prove found == found[..at] + [found[at]] + found[at + 1..]
 }
 
@@ -77,21 +76,4 @@ proof fn page_gives_records_once(memory: Memory, chain: [Slot], at: Int) {
   prove if at > 0 {
     joins.is_certain(memory, chain[at - 1], slot) and chain[at - 1] != slot
   }
-
-  if memory.body(slot) is some(body) { counts_on_page(body.records, slot) }
-}
-
-proof fn counts_on_page(records: [List<u8>], slot: Slot) {
-  claim every record: Record {
-    records
-        .map(bytes => Finding.record(Record { begins_on: slot, ends_on: slot, bytes }))
-        .count_of(:record(record))
-      == if record.begins_on == slot and record.ends_on == slot {
-        records.count_of(record.bytes)
-      } else {
-        0
-      }
-  }
-
-  if records.size > 0 { counts_on_page(records[..records.size - 1], slot) }
 }
