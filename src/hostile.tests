@@ -48,13 +48,13 @@ fn Scribble.content(self) -> Content {
   })
 }
 
-fn scribbled(scribbles: [Scribble], unreadable: Few?) -> Memory {
+fn scribbled(scribbles: [Scribble], unreadable: [Few]) -> Memory {
   var pages = scribbles.map(one => (Slot(256 * one.bank + one.position), one.content()))
-  if unreadable is some(position) { pages.push((Slot(768 + position), :unreadable)) }
+  for position in unreadable { pages.push((Slot(768 + position), :unreadable)) }
   memory_of(pages)
 }
 
-test "any pages can be reported and exported" (scribbles: List<Scribble>, unreadable: Few?) {
+test "any pages can be reported and exported" (scribbles: List<Scribble>, unreadable: List<Few>) {
   dump = scribbled(scribbles, unreadable)
   rescued = rescue.rescue(dump)
   expect report.summarize(dump, rescued).starts_with("Recovered ")
@@ -62,15 +62,16 @@ test "any pages can be reported and exported" (scribbles: List<Scribble>, unread
   expect Set.of(names).size == rescued.sessions.size + 2
 }
 
-// The page numbers that a part of the report lists. None of these lists is long enough to wrap.
+// The page numbers that a part of the report lists.
 fn listed_pages(text: Str) -> List<Int> {
-  lists = text.lines().filter_map(line => line.strip_prefix("   pages: "))
+  unwrapped = text.replace("\n          ", " ")
+  lists = unwrapped.lines().filter_map(line => line.strip_prefix("   pages: "))
   lists.flat_map(list => list.replace(",", "").words().filter_map(word => word.to_int())).sorted()
 }
 
 test "the report lists each page once, or counts it as erased or blank" (
   scribbles: List<Scribble>,
-  unreadable: Few?,
+  unreadable: List<Few>,
 ) {
   dump = scribbled(scribbles, unreadable)
   slots = List.filled_by(slot_count, slot => slot)
@@ -87,6 +88,12 @@ test "the report lists each page once, or counts it as erased or blank" (
   expect text.contains(
     " {readable.size - current.size} erased, {lost.size} unreadable, {blank} blank."
   )
+}
+
+test "the report lists every unreadable page, however many there are" {
+  lost = List.filled_by(each(12, 13, slot_count), slot => slot)
+  dump = memory_of(lost.map(slot => (Slot(slot), Content.unreadable)))
+  expect listed_pages(report.summarize(dump, rescue.rescue(dump))) == lost
 }
 
 // The columns source, pages and found, where every kind of whole record is just "whole".
@@ -110,7 +117,7 @@ fn lines_in(all_sheets: [sheets.Sheet], name: Str) -> List<Text> {
 
 test "all that isn't a session's row has a line, under the report's number" (
   scribbles: List<Scribble>,
-  unreadable: Few?,
+  unreadable: List<Few>,
 ) {
   dump = scribbled(scribbles, unreadable)
   rescued = rescue.rescue(dump)
