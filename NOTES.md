@@ -2,7 +2,7 @@
 
 ## Open questions
 - **What does the scale's memory look like?** SPEC.md calls it invented, so this project invents it: 1,024 pages in four banks, where a back-link gives a position in a bank, and only the lost directory knew which bank.
-- **When is a join ambiguous?** We take the strict reading: whenever any other page could stand on either side of it, even one that's too damaged to read. The likelier of two pages is never picked.
+- **When is a join ambiguous?** We take the strict reading: whenever any other readable page could stand on either side of it, or the back-link could name a page that's too damaged to read. The likelier of two pages is never picked.
 - **Which generation is current?** The directory knew. We take the highest mark on any readable page, so if nothing survives from after the last erase, the sessions from before it are recovered.
 
 ## Rules that must always hold
