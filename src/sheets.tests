@@ -58,6 +58,11 @@ test "a spreadsheet won't run or change a tag" {
   expect sheets["session-01-s.csv"][1..] == [`"'=1+1","300.0"`, `"'007","0.1"`, `"a,b",0.2`]
 }
 
+test "a spreadsheet won't turn a tag into a date" {
+  sheets = exported([(5, opening("S", "MAR12", "12-Mar")), (7, closing(5, 1, weighing("M12", 2)))])
+  expect sheets["session-01-s.csv"][1..] == [`"'MAR12","300.0"`, `"'12-Mar","0.1"`, "M12,0.2"]
+}
+
 // What only stands out in a CSV file, such as a quote or nothing at all, comes up often.
 type Piece = quote | apostrophe | comma | equals | space | zero | letter
 type Pieces = List<Piece> where it.size <= 4
