@@ -1,3 +1,5 @@
+import csv
+import time
 import ./helpers { cells_of, closing, damaged, intact, memory_of, opening, weighing }
 import ./memory { Slot }
 import ./page { Body, Content, Header }
@@ -61,6 +63,74 @@ test "a spreadsheet won't run or change a tag" {
 test "a spreadsheet won't turn a tag into a date" {
   sheets = exported([(5, opening("S", "MAR12", "12-Mar")), (7, closing(5, 1, weighing("M12", 2)))])
   expect sheets["session-01-s.csv"][1..] == [`"'MAR12","300.0"`, `"'12-Mar","0.1"`, "M12,0.2"]
+}
+
+// The cells that show a label as a field's name or a tag: two in a session's file, one in
+// fragments.csv and two in erased.csv.
+fn cells_showing(label: Label) -> List<Text> {
+  definition = Definition { title: "S", fields: [Field { name: label, kind: :label }] }
+  row = record.encode([:label(label)])
+  whole = Body { records: [definition.encode(), row] }
+  dump = memory_of([
+    (0, intact(Header { generation: 2, is_last: true }, whole)),
+    (1, intact(Header { generation: 2, link: 99 }, Body { records: [row] })),
+    (2, intact(Header { generation: 1, is_last: true }, whole)),
+  ])
+
+  rows = export(dump, rescue.rescue(dump)).flat_map(sheet => csv.rows(sheet.text, ','))
+  rows.flat_map(cells => cells.filter(cell => csv.unescape_formula(cell) == label))
+}
+
+type Day = Int where 1 <= it <= 31
+type Hour = Int where 1 <= it <= 12
+type Gap = nothing | space | dash | slash | dot
+type Case = usual | upper | lower
+
+fn Gap.text(self) -> Str { ["", " ", "-", "/", "."][Int(self)] }
+
+fn Case.apply(self, text: Str) -> Label {
+  match self {
+    :usual => "{text}"
+    :upper => text.upper_ascii()
+    :lower => text.lower_ascii()
+  }
+}
+
+test "however a date is spelled, every sheet marks it" (
+  month: time.Month,
+  day: Day,
+  gap: Gap,
+  case: Case,
+) {
+  full = time.month_names[month - 1]
+  for name in [full, full[..3], "Sept"] {
+    for parts in [
+      [name, "{day}", ""],
+      ["{day}", name, ""],
+      [name, "2026", ""],
+      ["{day}", name, "26"],
+      [name, "{day}, 2026", ""],
+    ] {
+      date = case.apply(parts.filter(part => not part.is_empty()).join(gap.text()))
+      expect cells_showing(date) == List.filled(5, "'{date}")
+    }
+  }
+}
+
+test "however a time is spelled, every sheet marks it" (hour: Hour, case: Case) {
+  for ending in ["am", "pm", " am", " pm", " a", " p", ":30", ":30p", ":30:15 pm"] {
+    clock = case.apply("{hour}{ending}")
+    expect cells_showing(clock) == List.filled(5, "'{clock}")
+  }
+
+  stamp = case.apply("2026-10-05T{hour.zero_pad(2)}:30:00")
+  expect cells_showing(stamp) == List.filled(5, "'{stamp}")
+}
+
+test "a tag that a spreadsheet leaves alone has no mark" {
+  tag: Label =
+    each("T0-1", "D1200", "412", "12A", "45P", "A 12", "AM12", "May", "Mayfield 2", "MA7")
+  expect cells_showing(tag) == List.filled(5, "{tag}")
 }
 
 // What only stands out in a CSV file, such as a quote or nothing at all, comes up often.
