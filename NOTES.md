@@ -22,6 +22,6 @@
 - The pages that a short dump lacks count as unreadable, with a warning. A dump that's too long, or has no readable page, is refused.
 - Any unreadable page gives exit code 1, since it could have been a whole session. Erased pages don't.
 - An export that didn't finish isn't resumed. Its folder has to be emptied, or another one named.
-- The CSV files are for spreadsheets, so text that one would run or change, such as =1+1 or the tag 007, gets a ' in front.
+- The CSV files are for spreadsheets, so text that one would run or change, such as =1+1 or the tags 007, MAR12 and 5PM, gets a ' in front. Only English names of months are known.
 - A sample has two erased weeks under its current sessions, and its last session loses its last page to the power failure, unless that's its only page.
 - A sample that's refused writes nothing, and its key can't have the dump's path. If the key can't be saved once the dump has been, the dump stays, the message says so, and the exit code is 3.

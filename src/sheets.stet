@@ -1,6 +1,7 @@
 // The CSV files that the commands write.
 import codec
 import csv { ColumnFormat }
+import time
 import ./findings { Finding, Record }
 import ./memory { Memory }
 import ./record { Definition, Value }
@@ -15,6 +16,7 @@ data Line { remarks: List<Text> = [], values: List<Value> = [] }
 
 const remark_columns: List<Text> = ["source", "why", "pages", "found", "bytes"]
 const separators = ascii_set_where(byte => not byte.is_letter() and not byte.is_digit())
+const non_letters = ascii_set_where(byte => not byte.is_letter())
 
 // They're the same, apart from the quotes and apostrophes that a CSV writer may add.
 spec fn reads_as(text: [u8], plain: [u8]) -> Bool { csv.appends_ignoring_quotes(text, "", plain) }
@@ -107,14 +109,11 @@ fn findings_sheet(all_lines: [Line]) -> Text {
 }
 
 // A column can hold a tag on one line and a weight on the next, so each line has its own formats.
-// `:words` keeps a spreadsheet from turning the tag 007 into 7, or 3-4 into a date.
 fn Line.to_csv(self, padding: Size = 0) -> Text {
   claim if @remarks.is_empty() and padding == 0 { reads_as(result.bytes, plain_line(@values)) }
 
   var formats = List.filled(@remarks.size, ColumnFormat.general)
-  for value in @values {
-    formats.push(if value is :label(_) { :words } else { :general })
-  }
+  for value in @values { formats.push(format_for(value)) }
 
   var writer = csv.Writer.for_people(',', formats)
   cells = @remarks + @values.map(value => value.cell()) + List.filled(padding, "")
@@ -126,6 +125,26 @@ fn Line.to_csv(self, padding: Size = 0) -> Text {
   }
 
   writer.take_text()
+}
+
+// `:words` keeps a spreadsheet from turning the tag 007 into 7, but not MAR12 into a date. `:codes`
+// does both, but it would put a ' on every tag that has a letter and a digit.
+fn format_for(value: Value) -> ColumnFormat {
+  :label(label) = value else return :general
+  text = label.trim().lower_ascii()
+  if names_a_month(text) or looks_like_a_time(text) { :codes } else { :words }
+}
+
+// A month may be shortened as far as three letters.
+fn names_a_month(lowercase: Str) -> Bool {
+  lowercase.split_in(non_letters).any(word => {
+    word.size >= 3 and time.month_names.any(month => month.lower_ascii().starts_with(word))
+  })
+}
+
+fn looks_like_a_time(lowercase: Str) -> Bool {
+  lowercase.get(0)?.is_digit() == true
+    and (lowercase.has(':') or ["am", "pm", " a", " p"].any(ending => lowercase.ends_with(ending)))
 }
 
 proof fn reads_in_parts(front: [u8], back: [u8]) {
