@@ -6,6 +6,9 @@ import ./rescue { Fragment, Reason, Rescue, Session }
 
 const pages_per_line = 12
 
+// Where the report lists each page that may be current, as in "session 2".
+type Homes = Map<Slot, Text>
+
 pub table explain(reason: Reason) -> Str {
   :erased           => "left over from an erased session"
   :fields_lost      => "the session's fields can't be read"
@@ -15,6 +18,7 @@ pub table explain(reason: Reason) -> Str {
 }
 
 pub fn summarize(memory: Memory, rescued: Rescue) -> Text {
+  homes = page_homes(memory, rescued)
   var text = overview(memory, rescued)
   if not rescued.sessions.is_empty() { text.add("\nRecovered sessions\n") }
   for at, session in rescued.sessions {
@@ -23,7 +27,7 @@ pub fn summarize(memory: Memory, rescued: Rescue) -> Text {
     count = session.rows.size.with_noun("weighing")
     text.add("{at + 1}. {session.definition.title}: {count}, {state}\n")
     text.add("   fields: {fields}\n")
-    text.add(describe_chain(memory, rescued, session.pages, session.losses))
+    text.add(describe_chain(memory, homes, session.pages, session.losses))
   }
 
   uncertain = rescued.uncertain()
@@ -32,11 +36,9 @@ pub fn summarize(memory: Memory, rescued: Rescue) -> Text {
     count = fragment.findings.count(finding => finding is :record(_)).with_noun("whole record")
     text.add("{at + 1}. {count}: {explain(fragment.reason)}\n")
     before = joins.possible_predecessors(memory, fragment.pages[0])
-    if not before.is_empty() {
-      text.add("   may follow {any_of(memory, rescued, before)}\n")
-    }
+    if not before.is_empty() { text.add("   may follow {any_of(homes, before)}\n") }
 
-    text.add(describe_chain(memory, rescued, fragment.pages, fragment.findings))
+    text.add(describe_chain(memory, homes, fragment.pages, fragment.findings))
   }
 
   unreadable = memory.unreadable()
@@ -62,7 +64,7 @@ fn overview(memory: Memory, rescued: Rescue) -> Text {
 }
 
 // Lists the pages, those that are damaged, and where the chain might go on.
-fn describe_chain(memory: Memory, rescued: Rescue, pages: [Slot], found: [Finding]) -> Text {
+fn describe_chain(memory: Memory, homes: Homes, pages: [Slot], found: [Finding]) -> Text {
   var text = "   pages: {page_list(pages, " >")}\n"
   for finding in found {
     if finding is :damaged_page(slot) {
@@ -76,7 +78,7 @@ fn describe_chain(memory: Memory, rescued: Rescue, pages: [Slot], found: [Findin
   if after.is_empty() {
     text.add("   the next page is lost, or was never written\n")
   } else {
-    text.add("   may go on at {any_of(memory, rescued, after)}\n")
+    text.add("   may go on at {any_of(homes, after)}\n")
   }
 
   text
@@ -87,17 +89,25 @@ fn page_list(slots: [Slot], separator: Str) -> Text {
   lines.join("{separator}\n          ")
 }
 
-fn any_of(memory: Memory, rescued: Rescue, slots: [Slot]) -> Text {
-  slots.map(slot => "page {slot} ({whereabouts(memory, rescued, slot)})").join(" or ")
+fn any_of(homes: Homes, slots: [Slot]) -> Text {
+  slots
+    .map(slot => {
+      home = homes.get(slot) else panic("only a page that may be current can join a current one")
+      "page {slot} ({home})"
+    })
+    .join(" or ")
 }
 
-fn whereabouts(memory: Memory, rescued: Rescue, slot: Slot) -> Text {
-  if memory.contents[slot] is :unreadable { return "unreadable" }
-  if rescued.sessions.find_where(session => session.pages.has(slot)) is some(at) {
-    return "session {at + 1}"
+fn page_homes(memory: Memory, rescued: Rescue) -> Homes {
+  var homes = Map<Slot, Text>()
+  for at, session in rescued.sessions {
+    for slot in session.pages { homes[slot] = "session {at + 1}" }
   }
 
-  at = rescued.uncertain().find_where(fragment => fragment.pages.has(slot))
-    else panic("a current page is in a session or an uncertain fragment")
-  "fragment {at + 1}"
+  for at, fragment in rescued.uncertain() {
+    for slot in fragment.pages { homes[slot] = "fragment {at + 1}" }
+  }
+
+  for slot in memory.unreadable() { homes[slot] = "unreadable" }
+  homes
 }
