@@ -112,7 +112,8 @@ pub fn successor(memory: Memory, before: Slot) -> Slot? {
 }
 
 // Suppose that the scale really wrote `after` next after `actual`, and that damage has since made
-// any pages at all unreadable. Then `after` is never joined to another page in place of `actual`.
+// any pages at all unreadable, or a later generation has written over any but `after`. Then `after`
+// is never joined to another page in place of `actual`.
 pub proof fn damage_never_misleads(
   healthy: Memory,
   damaged: Memory,
@@ -122,7 +123,12 @@ pub proof fn damage_never_misleads(
 ) {
   require agree(healthy, actual, after)
   require every slot in 0..slot_count {
-    damaged.contents[slot] is :unreadable or damaged.header(slot) == healthy.header(slot)
+    damaged.contents[slot] is :unreadable
+      or damaged.header(slot) == healthy.header(slot)
+      or (slot != after
+        and damaged.header(slot) is some(newer)
+        and healthy.header(after) is some(later)
+        and newer.generation > later.generation)
   }
 
   claim if is_certain(damaged, chosen, after) { chosen == actual }
