@@ -3,6 +3,9 @@
 ## Open questions
 - **What does the scale's memory look like?** SPEC.md calls it invented, so this project invents it: 1,024 pages in four banks, where a back-link gives a position in a bank, and only the lost directory knew which bank.
 - **When is a join ambiguous?** We take the strict reading: whenever any other readable page could stand on either side of it, or the back-link could name a page that's too damaged to read. The likelier of two pages is never picked.
+- **Can a short dump have lost pages anywhere but at its end?** We assume not. If whole pages were dropped from its start or its middle, the rest are out of place, and a weight can go to the wrong animal. The only sign is the warning that the dump is cut short. The safe alternative is to make no join at all in a short dump, so that every record across a join stays in halves.
+- **Can damage leave a written page perfectly blank?** We assume not. If it does, a lookalike in another bank that has lost its own next page takes its place, and a weight can go to the wrong animal, even with exit code 0. The safe alternative is to treat blank pages as unreadable, which would cut about 98% of the joins in a default sample.
+- **Does the generation mark wrap from 65,535 to 0?** We assume not. If it does, the new sessions are called erased and the old ones are recovered, even with exit code 0.
 - **Which generation is current?** The directory knew. We take the highest mark on any readable page, so if nothing survives from after the last erase, the sessions from before it are recovered.
 
 ## Rules that must always hold
