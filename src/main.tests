@@ -133,6 +133,21 @@ test "a short dump is read with a warning" with scenarios {
   })
 }
 
+test "a dump that lost its first page gives no calf another's weight" with scenarios {
+  with_tool(() => {
+    expect run_command("sample -o whole --seed 1240 --sessions 8 --head 9 --damage 0").exit_code
+      == 0
+    whole = read_file_bytes("whole") else panic("the dump is missing")
+    write_file("dump", whole[128..])
+    expect run_command("export dump -o out").exit_code == 1
+
+    // The next calf, T0-5, has its weight on another page.
+    expect read_file("out/session-01-2026-10-05-weaning.csv")
+      == "tag,dam,weight\r\nT0-1,D353,259.6\r\nT0-2,D31,224.7\r\n"
+        + "T0-3,D204,200.3\r\nT0-4,D318,244.4\r\n"
+  })
+}
+
 test "scan refuses what isn't a dump" with scenarios {
   with_tool(() => {
     write_file("long", dump_of(steers()) + [0])
