@@ -228,6 +228,32 @@ pub proof fn complete_means_nothing_is_missing(memory: Memory, slot: Slot) {
   }
 }
 
+// It's one of the whole records on that page.
+spec fn is_whole_on(memory: Memory, slot: Slot, whole: Record) -> Bool {
+  whole.begins_on == slot
+    and whole.ends_on == slot
+    and memory.body(slot) is some(body)
+    and body.records.has(whole.bytes)
+}
+
+// Whatever bytes a dump has lost, and wherever, nothing is put together from two of its pages, and
+// its rescue is never called complete.
+pub proof fn short_dump_is_never_joined(dump: [u8]) {
+  require dump.size < 131_072
+  claim if Memory.read(dump) returns loaded and rescue(loaded) returns rescued {
+    (every session in rescued.sessions {
+      session.pages.size == 1
+        and every row in session.rows { is_whole_on(loaded, session.pages[0], row.source) }
+    })
+      and (every fragment in rescued.fragments {
+        fragment.pages.size == 1 and every finding in fragment.findings {
+          if finding is :record(whole) { is_whole_on(loaded, fragment.pages[0], whole) }
+        }
+      })
+      and not rescued.is_complete(loaded)
+  }
+}
+
 // A chain is a session as far as its records fit its fields, and a fragment from there on.
 fn divide(memory: Memory, chain: [Slot], current: u16?) -> (Session?, Fragment?) {
   proved require is_chain(memory, chain)

@@ -2,6 +2,7 @@
 import ./helpers { cells_of }
 import ./joins
 import ./memory { Memory, Slot, dump_size }
+import ./page { page_size }
 import ./record { Value }
 import ./rescue
 import ./sample { Percent, Plan, Sample, Truth }
@@ -135,4 +136,63 @@ test "so does the rescue of a crowded memory, with many crossings" {
 test "so does the rescue of a dump that was cut short" {
   made = sample.make(Plan { seed: 5, sessions: 20, head: 100, damage: 0, crossings: 20 })
   check_against_truth(made, each(0, 1000, dump_size / 2, dump_size * 3 / 4, dump_size - 5000))
+}
+
+type Offset = Int where 0 <= it < dump_size
+type PageCount = Int where 1 <= it <= 300
+type ByteCount = Int where 1 <= it <= 300
+
+// A splice is as long as some whole pages but starts anywhere, so the pages after it can still be
+// read.
+type Loss = pages(Slot, PageCount) | splice(Offset, PageCount) | bytes(Offset, ByteCount)
+
+fn Loss.apply(self, edit dump: List<u8>) {
+  (at, count) = match self {
+    :pages(slot, count) => (slot * page_size, count * page_size)
+    :splice(at, count) => (Int(at), count * page_size)
+    :bytes(at, count) => (Int(at), Int(count))
+  }
+
+  dump.remove_range(min(at, dump.size), min(at + count, dump.size))
+}
+
+// Each readable page of the file, with its whole records.
+fn pages_in(file: [u8]) -> List<(List<Slot>, List<List<u8>>)> {
+  var pages = List<(List<Slot>, List<List<u8>>)>()
+  for slot in 0..file.size / page_size {
+    :written(found) = page.decode(file[slot * page_size..(slot + 1) * page_size]) else continue
+    pages.push(([Slot(slot)], found.body?.records else []))
+  }
+
+  pages
+}
+
+test "whatever a dump has lost, each page stands alone with all its whole records" (
+  seed: Int,
+  sessions: Sessions,
+  head: Head,
+  damage: Percent,
+  first_loss: Loss,
+  more_losses: List<Loss>,
+) {
+  set_time_limit(120s)
+  made = sample.make(Plan { seed, sessions, head, damage, crossings: 1 })
+  var file = copy made.dump
+  for loss in [first_loss] + more_losses { loss.apply(edit file) }
+  rescued = rescue.rescue(Memory.read(file))
+  check_fragments(made, rescued)
+
+  in_sessions = rescued.sessions.map(
+    session => (
+      session.pages,
+      [session.definition.encode()] + session.rows.map(row => record.encode(row.values)),
+    )
+  )
+  in_fragments = rescued.fragments.map(
+    fragment => (
+      fragment.pages,
+      fragment.findings.filter_map(finding => finding.whole_record()?.bytes),
+    )
+  )
+  expect (in_sessions + in_fragments).sorted() == pages_in(file)
 }
