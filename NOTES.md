@@ -3,7 +3,6 @@
 ## Open questions
 - **What does the scale's memory look like?** SPEC.md calls it invented, so this project invents it: 1,024 pages in four banks, where a back-link gives a position in a bank, and only the lost directory knew which bank.
 - **When is a join ambiguous?** We take the strict reading: whenever any other readable page could stand on either side of it, or the back-link could name a page that's too damaged to read. The likelier of two pages is never picked.
-- **Can a short dump have lost pages anywhere but at its end?** We assume not. If whole pages were dropped from its start or its middle, the rest are out of place, and a weight can go to the wrong animal. The only sign is the warning that the dump is cut short. The safe alternative is to make no join at all in a short dump, so that every record across a join stays in halves.
 - **Can damage leave a written page perfectly blank?** We assume not. If it does, a lookalike in another bank that has lost its own next page takes its place, and a weight can go to the wrong animal, even with exit code 0. The safe alternative is to treat blank pages as unreadable, which would cut about 98% of the joins in a default sample.
 - **Does the generation mark wrap from 65,535 to 0?** We assume not. If it does, the new sessions are called erased and the old ones are recovered, even with exit code 0.
 - **Which generation is current?** The directory knew. We take the highest mark on any readable page, so if nothing survives from after the last erase, the sessions from before it are recovered.
@@ -15,6 +14,8 @@
 4. Nothing is read from bytes that fail their checksum.
 5. Nothing vanishes silently: each page that isn't blank is in a session, in a fragment, or listed as unreadable.
 6. No file is ever overwritten, least of all the dump.
+7. Whatever bytes a short dump has lost, and wherever, no record is put together from two of its pages.
+8. Each page of a short dump that can be read is still in exactly one session or fragment, with all its whole records.
 
 ## Other rules
 - A page whose body is damaged but whose header is sound keeps its place in the chain. Only the records that touch it are lost.
@@ -22,7 +23,8 @@
 - A session ends before the first page that has a record which doesn't fit its fields, and the rest is a fragment. Fields are never used to choose between pages.
 - Pages that link in a loop are each a fragment of their own.
 - Sessions are numbered in the order of their titles, and then of their first pages.
-- The pages that a short dump lacks count as unreadable, with a warning. A dump that's too long, or has no readable page, is refused.
+- In a short dump, a current fragment that isn't a first page has the reason "the dump is short, so no join is certain". First pages have the same reasons as in any dump.
+- A dump that's too long, or has no readable page, is refused.
 - Any unreadable page gives exit code 1, since it could have been a whole session. Erased pages don't.
 - An export that didn't finish isn't resumed. Its folder has to be emptied, or another one named.
 - The CSV files are for spreadsheets, so text that one would run or change, such as =1+1 or the tags 007, MAR12 and 5PM, gets a ' in front. Only English names of months are known.

@@ -4,11 +4,11 @@ import ./memory { Memory, Slot, slot_count }
 import ./page { Body, Content, Header, Page }
 import ./record { Definition, Field, Label }
 
-// Every other page is blank.
+// The dump has its full length, and every other page is blank.
 pub fn memory_of(pages: [(Slot, Content)]) -> Memory {
   var contents = List.filled(slot_count, Content.blank)
   for (slot, content) in pages { contents[slot] = content }
-  Memory { contents }
+  Memory { contents, is_short: false }
 }
 
 pub fn intact(header: Header, body: Body = Body {}) -> Content { :written(Page { header, body }) }
@@ -55,6 +55,11 @@ pub fn dump_of(pages: [(Slot, Content)]) -> List<u8> {
     :written(Page { header, body }) =>
       page.encode(header, body else panic("damage the bytes instead"))
   })
+}
+
+// What's read from the dump of those pages once it has lost its last byte.
+pub fn short_memory_of(pages: [(Slot, Content)]) -> Memory {
+  Memory.read(dump_of(pages)[..memory.dump_size - 1])
 }
 
 // Reads a sheet back, without the marks that protect its cells from a spreadsheet.

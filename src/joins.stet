@@ -1,7 +1,8 @@
 // Decides which page follows which.
 //
 // A back-link names one page in each bank. Generation marks, counters and record boundaries rule
-// some of those out, and a join is only certain if they leave no other way to make it.
+// some of those out, and a join is only certain if they leave no other way to make it. A link names
+// a page by its place, so in a short dump, whose pages may have moved, no join is certain.
 import ./memory { Memory, Slot, bank_size, slot_count }
 import ./page { counter_period }
 
@@ -27,9 +28,10 @@ pub spec fn is_obscured(memory: Memory, before: Slot, after: Slot) -> Bool {
       or (memory.header(before) is some(newer) and newer.generation > later.generation))
 }
 
-// The pages agree, and no other page could stand on either side of the join.
+// The dump has its full length, the pages agree, and no other could stand on either side.
 pub spec fn is_certain(memory: Memory, before: Slot, after: Slot) -> Bool {
-  agree(memory, before, after)
+  not memory.is_short
+    and agree(memory, before, after)
     and (every other in 0..slot_count {
       if agree(memory, other, after) or is_obscured(memory, other, after) { other == before }
     })
@@ -107,6 +109,7 @@ pub fn successor(memory: Memory, before: Slot) -> Slot? {
     if is_certain(memory, before, after) { result == after }
   }
 
+  if memory.is_short { return none }
   [after] = possible_successors(memory, before) else return none
   if possible_predecessors(memory, after).size == 1 { after } else { none }
 }

@@ -110,7 +110,7 @@ fn load(path: Path) -> Memory {
     fail Failure.refused("there's no readable page of a scale's memory in that file")
   }
 
-  if dump.size < dump_size {
+  if loaded.is_short {
     io.print_error("scale-rescue: the dump is cut short, so its missing pages count as unreadable")
   }
 

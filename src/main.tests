@@ -128,7 +128,7 @@ test "a short dump is read with a warning" with scenarios {
   with_tool(() => {
     write_file("dump", dump_of(steers())[..dump_size - 1])
     result = run_command("scan dump")
-    expect result.exit_code == 1 and result.stdout.contains("1. Steers: 3 weighings, complete")
+    expect result.exit_code == 1 and result.stdout.contains("1. Steers: 1 weighing, INCOMPLETE")
     expect result.stderr.contains("the dump is cut short")
   })
 }

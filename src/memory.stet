@@ -8,12 +8,14 @@ pub const dump_size = slot_count * page_size
 // A page's place in the memory. Users see it as the page's number.
 pub type Slot = Int where 0 <= it < slot_count
 
-pub data Memory { contents: List<Content> } where contents.size == slot_count
+// A short dump may have lost its bytes anywhere, so any of its pages may be out of place.
+pub data Memory { contents: List<Content>, is_short: Bool } where contents.size == slot_count
 
-// If the dump was cut short, the pages that it lacks are unreadable and not blank, since any of
-// them may have been written.
+// The pages that a short dump lacks count as its last ones. They're unreadable and not blank, since
+// any of them may have been written.
 pub fn Memory.read(dump: [u8]) -> Memory {
   require dump.size <= dump_size
+  claim result.is_short == (dump.size < 131_072)
   claim every slot in 0..slot_count {
     if 128 * (slot + 1) <= dump.size {
       page.spells(dump[128 * slot..128 * (slot + 1)], result.contents[slot])
@@ -27,6 +29,7 @@ pub fn Memory.read(dump: [u8]) -> Memory {
       bytes = dump.slice(slot * page_size, (slot + 1) * page_size) else return :unreadable
       page.decode(bytes)
     }),
+    is_short: dump.size < dump_size,
   }
 }
 

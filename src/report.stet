@@ -15,6 +15,7 @@ pub table explain(reason: Reason) -> Str {
   :wrong_fields     => "a record doesn't fit the session's fields"
   :ambiguous_join   => "the join to the page before is ambiguous"
   :predecessor_lost => "the page before is lost"
+  :short_dump       => "the dump is short, so no join is certain"
 }
 
 pub fn summarize(memory: Memory, rescued: Rescue) -> Text {

@@ -22,6 +22,7 @@ pub type Reason =
   | wrong_fields      // Its first page has a record that doesn't fit the session's fields.
   | ambiguous_join    // A page agrees with its first, but the join could be made another way.
   | predecessor_lost  // No readable page agrees with its first.
+  | short_dump        // It isn't a first page, and the dump is too short to say what it follows.
 
 pub data Fragment { reason: Reason, pages: List<Slot>, findings: List<Finding> }
 
@@ -305,6 +306,7 @@ fn divide(memory: Memory, chain: [Slot], current: u16?) -> (Session?, Fragment?)
 }
 
 fn why_detached(memory: Memory, slot: Slot) -> Reason {
+  if memory.is_short { return :short_dump }
   candidates = joins.possible_predecessors(memory, slot)
   if candidates.any(other => memory.header(other) is not none) {
     :ambiguous_join

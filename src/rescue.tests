@@ -1,4 +1,6 @@
-import ./helpers { closing, damaged, definition, intact, memory_of, opening, weighing }
+import ./helpers {
+  closing, damaged, definition, intact, memory_of, opening, short_memory_of, weighing,
+}
 import ./page { Body, Header }
 
 fn Rescue.tables(self) -> List<Text> {
@@ -89,6 +91,19 @@ test "a page whose records don't fit the fields is cut off, with the weight that
   expect rescued.tables() == ["Steers: S1=300.0"]
   expect rescued.leftovers() == [(:wrong_fields, [7]), (:wrong_fields, [9])]
   expect rescued.fragments[0].findings[0] is :second_half(7, _)
+}
+
+test "in a short dump, first pages keep their reasons, and a session of one page can be complete" {
+  closed = Header { generation: 2, is_last: true }
+  dump = short_memory_of([
+    (5, intact(closed, Body { records: [definition("Bulls"), weighing("B1", 9000)] })),
+    (6, intact(closed, Body { records: [weighing("X1", 1)] })),
+    (7, intact(closed, Body { records: [definition("Odd"), [0x82]] })),
+    (8, closing(99, 5200, weighing("S3", 5300))),
+  ])
+  rescued = rescue(dump)
+  expect rescued.tables() == ["Bulls: B1=900.0"] and rescued.sessions[0].is_complete(dump)
+  expect rescued.leftovers() == [(:fields_lost, [6]), (:wrong_fields, [7]), (:short_dump, [8])]
 }
 
 test "pages that link in a loop give no weighing across any of their joins" {

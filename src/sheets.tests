@@ -1,12 +1,15 @@
 import csv
 import time
-import ./helpers { cells_of, closing, damaged, intact, memory_of, opening, weighing }
+import ./helpers {
+  cells_of, closing, damaged, intact, memory_of, opening, short_memory_of, weighing,
+}
 import ./memory { Slot }
 import ./page { Body, Content, Header }
 import ./record { Field, Label }
 
-fn exported(pages: [(Slot, Content)]) -> Map<Text, List<Text>> {
-  dump = memory_of(pages)
+fn exported(pages: [(Slot, Content)]) -> Map<Text, List<Text>> { sheets_of(memory_of(pages)) }
+
+fn sheets_of(dump: Memory) -> Map<Text, List<Text>> {
   Map.of(
     export(dump, rescue.rescue(dump)),
     sheet => (sheet.name, sheet.text.lines().map(line => "{line}")),
@@ -33,6 +36,28 @@ test "at an ambiguous join, the tag and the weight are on separate lines" {
     "session 1,the session is incomplete,5,first half,0x025332,S2,",
     "fragment 1,the join to the page before is ambiguous,7,second half,0x811450,,",
     "fragment 1,the join to the page before is ambiguous,7,record,,S3,530.0",
+  ]
+}
+
+test "so they are at any join of a short dump, current or erased" {
+  sheets = sheets_of(short_memory_of([
+    (5, opening("Steers", "S1", "S2")),
+    (7, closing(5, 5200, weighing("S3", 5300))),
+    (10, opening("Old", "L1", "L2", generation: 1)),
+    (11, closing(10, 3200, weighing("L3", 3300), generation: 1)),
+  ]))
+  expect sheets["session-01-steers.csv"] == ["tag,weight", "S1,300.0"]
+  expect sheets["fragments.csv"][1..] == [
+    "session 1,the session is incomplete,5,first half,0x025332,S2,",
+    `fragment 1,"the dump is short, so no join is certain",7,second half,0x811450,,`,
+    `fragment 1,"the dump is short, so no join is certain",7,record,,S3,530.0`,
+  ]
+  expect sheets["erased.csv"][1..] == [
+    "erased 1,left over from an erased session,10,fields,,Old,tag,weight",
+    "erased 1,left over from an erased session,10,record,,L1,300.0,",
+    "erased 1,left over from an erased session,10,first half,0x024c32,L2,,",
+    "erased 2,left over from an erased session,11,second half,0x810c80,,,",
+    "erased 2,left over from an erased session,11,record,,L3,330.0,",
   ]
 }
 
