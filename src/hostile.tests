@@ -62,6 +62,21 @@ test "any pages can be reported and exported" (scribbles: List<Scribble>, unread
   expect Set.of(names).size == rescued.sessions.size + 2
 }
 
+test "whatever its pages, a short dump's report says so, and trusts no page's place" (
+  scribbles: List<Scribble>,
+  unreadable: List<Few>,
+) {
+  var dump = scribbled(scribbles, unreadable)
+  dump.contents[slot_count - 1] = :unreadable
+  dump.is_short = true
+  text = report.summarize(dump, rescue.rescue(dump))
+  expect text.lines()[2]
+    == "The dump is short, so no pages are joined. Take it from the scale again."
+  for words in ["may follow", "may go on at", "is lost", "ambiguous", ">"] {
+    expect not text.contains(words)
+  }
+}
+
 // The page numbers that a part of the report lists.
 fn listed_pages(text: Str) -> List<Int> {
   unwrapped = text.replace("\n          ", " ")

@@ -37,7 +37,9 @@ pub fn summarize(memory: Memory, rescued: Rescue) -> Text {
     count = fragment.findings.count(finding => finding is :record(_)).with_noun("whole record")
     text.add("{at + 1}. {count}: {explain(fragment.reason)}\n")
     before = joins.possible_predecessors(memory, fragment.pages[0])
-    if not before.is_empty() { text.add("   may follow {any_of(homes, before)}\n") }
+    if not memory.is_short and not before.is_empty() {
+      text.add("   may follow {any_of(homes, before)}\n")
+    }
 
     text.add(describe_chain(memory, homes, fragment.pages, fragment.findings))
   }
@@ -61,10 +63,15 @@ fn overview(memory: Memory, rescued: Rescue) -> Text {
   if memory.current_generation() is some(current) { text.add(" of generation {current}") }
   text.add(".\nPages: {in_sessions} in sessions, {in_fragments} in fragments, {erased} erased, ")
   text.add("{memory.unreadable().size} unreadable, {blank} blank.\n")
+  if memory.is_short {
+    text.add("The dump is short, so no pages are joined. Take it from the scale again.\n")
+  }
+
   text
 }
 
-// Lists the pages, those that are damaged, and where the chain might go on.
+// Lists the pages, those that are damaged, and where the chain might go on. A short dump can't show
+// that, since its pages may be out of place.
 fn describe_chain(memory: Memory, homes: Homes, pages: [Slot], found: [Finding]) -> Text {
   var text = "   pages: {page_list(pages, " >")}\n"
   for finding in found {
@@ -74,7 +81,7 @@ fn describe_chain(memory: Memory, homes: Homes, pages: [Slot], found: [Finding])
   }
 
   last = pages[pages.size - 1]
-  if memory.header(last)?.is_last == true { return text }
+  if memory.is_short or memory.header(last)?.is_last == true { return text }
   after = joins.possible_successors(memory, last)
   if after.is_empty() {
     text.add("   the next page is lost, or was never written\n")

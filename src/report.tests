@@ -1,8 +1,8 @@
 import ./helpers { closing, damaged, memory_of, opening, weighing }
-import ./page { Header }
+import ./page { Content, Header }
 
-test "the report accounts for each kind of page" {
-  dump = memory_of([
+fn each_kind_of_page() -> List<(Slot, Content)> {
+  [
     (5, opening("Steers", "S1", "S2")),
     (261, opening("Heifers", "H1", "H2")),
     (517, :unreadable),
@@ -12,7 +12,11 @@ test "the report accounts for each kind of page" {
     (30, opening("Cows", "C1", "C2")),
     (31, damaged(Header { generation: 2, counter: 1, link: 30, carried: 3 })),
     (40, opening("Last year", "L1", "L2", generation: 1)),
-  ])
+  ]
+}
+
+test "the report accounts for each kind of page" {
+  dump = memory_of(each_kind_of_page())
   expect summarize(dump, rescue.rescue(dump)) == """
     Recovered 6 weighings in 4 sessions of generation 2.
     Pages: 6 in sessions, 1 in fragments, 1 erased, 1 unreadable, 1015 blank.
@@ -42,6 +46,46 @@ test "the report accounts for each kind of page" {
 
     Unreadable pages, which may be current or erased
        pages: 517
+
+    """
+}
+
+test "a short dump's report says that it's short, and nothing of which page follows which" {
+  dump = Memory {
+    ..memory_of(each_kind_of_page() + [(Slot(1023), Content.unreadable)]),
+    is_short: true,
+  }
+
+  expect summarize(dump, rescue.rescue(dump)) == """
+    Recovered 4 weighings in 4 sessions of generation 2.
+    Pages: 4 in sessions, 3 in fragments, 1 erased, 2 unreadable, 1014 blank.
+    The dump is short, so no pages are joined. Take it from the scale again.
+
+    Recovered sessions
+    1. Bulls: 1 weighing, INCOMPLETE
+       fields: tag, weight
+       pages: 20
+    2. Cows: 1 weighing, INCOMPLETE
+       fields: tag, weight
+       pages: 30
+    3. Heifers: 1 weighing, INCOMPLETE
+       fields: tag, weight
+       pages: 261
+    4. Steers: 1 weighing, INCOMPLETE
+       fields: tag, weight
+       pages: 5
+
+    Uncertain fragments
+    1. 1 whole record: the dump is short, so no join is certain
+       pages: 7
+    2. 1 whole record: the dump is short, so no join is certain
+       pages: 21
+    3. 0 whole records: the dump is short, so no join is certain
+       pages: 31
+       page 31 is damaged, and its records are lost
+
+    Unreadable pages, which may be current or erased
+       pages: 517, 1023
 
     """
 }
