@@ -2,7 +2,7 @@
 import cli
 import io
 import system
-import ./memory { Memory, dump_size }
+import ./memory { Memory, Slot, dump_size }
 import ./report
 import ./rescue { Rescue }
 import ./sample { HeadCount, Percent, SessionCount }
@@ -24,6 +24,7 @@ data SampleOptions {
   head: HeadCount = 60,        // how many animals each session has
   damage: Percent = 3,         // the percentage of written pages to damage
   crossings: Size = 1,         // how many pairs of lookalike pages to plant, at most
+  drop_page: Slot?,            // leave this page out, as a bad download would
 }
 
 data ExportOptions {
@@ -54,7 +55,7 @@ fn make_sample(options: SampleOptions) -> u8 {
   claim if fails Failure.refused(_) { io.save_new never returned _ }
 
   SampleOptions { seed, sessions, head, damage, crossings, .. } = options
-  made = sample.make(sample.Plan {
+  var made = sample.make(sample.Plan {
     seed,
     sessions,
     head,
@@ -64,6 +65,7 @@ fn make_sample(options: SampleOptions) -> u8 {
     fail Failure.refused("that many weighings don't fit in the scale's memory")
   }
 
+  if options.drop_page is some(slot) { made.drop_page(slot) }
   out = options.out.path()
   {
     if options.key is some(key) { check_key_path(key.path(), out) }

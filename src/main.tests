@@ -23,6 +23,29 @@ test "sample writes a dump and its key" with scenarios {
   })
 }
 
+test "sample can drop a page, and changes nothing else in the dump or its key" with scenarios {
+  with_tool(() => {
+    slot = each(0, 1, 500, 1023)
+    plan = "--sessions 30 --head 180"
+    expect run_command("sample -o whole --key whole.key {plan}") == CommandResult {}
+    expect run_command("sample -o short --key short.key {plan} --drop-page {slot}")
+      == CommandResult {}
+    var pages = read_file_bytes("whole")?.chunks(128).map(bytes => copy bytes)
+      else panic("the dump is missing")
+    _ = pages.remove(slot)
+    expect read_file_bytes("short") == pages.flat_map(bytes => bytes)
+    expect read_file("short.key") is some(key) and read_file("whole.key") == key
+  })
+}
+
+test "sample refuses to drop a page that the memory doesn't have" with scenarios {
+  with_tool(() => {
+    result = run_command("sample -o dump --key key --drop-page {each("1024", "-1", "1.5", "last")}")
+    expect result.exit_code == 2 and result.stdout == "" and result.stderr.contains("drop-page")
+    expect read_file_bytes("dump") is none and read_file_bytes("key") is none
+  })
+}
+
 test "sample overwrites nothing" with scenarios {
   with_tool(() => {
     expect run_command(each("sample -o precious", "sample -o dump --key precious"))
@@ -133,18 +156,140 @@ test "a short dump is read with a warning" with scenarios {
   })
 }
 
+// Makes a sample that has no damage but the loss of a page.
+fn make_short_dump(plan: Str, dropped: Slot) {
+  expect run_command("sample -o dump {plan} --damage 0 --drop-page {dropped}") == CommandResult {}
+}
+
+fn short_rescue(summary: Str) -> CommandResult {
+  CommandResult {
+    exit_code: 1,
+    stdout: summary,
+    stderr: "scale-rescue: the dump is cut short, so its missing pages count as unreadable\n",
+  }
+}
+
 test "a dump that lost its first page gives no calf another's weight" with scenarios {
   with_tool(() => {
-    expect run_command("sample -o whole --seed 1240 --sessions 8 --head 9 --damage 0").exit_code
-      == 0
-    whole = read_file_bytes("whole") else panic("the dump is missing")
-    write_file("dump", whole[128..])
-    expect run_command("export dump -o out").exit_code == 1
+    make_short_dump("--seed 1240 --sessions 8 --head 9", dropped: 0)
+    summary = """
+      Recovered 28 weighings in 8 sessions of generation 42.
+      Pages: 8 in sessions, 8 in fragments, 214 erased, 1 unreadable, 793 blank.
+      The dump is short, so no pages are joined. Take it from the scale again.
+
+      Recovered sessions
+      1. 2026-10-05 Weaning: 4 weighings, INCOMPLETE
+         fields: tag, dam, weight
+         pages: 817
+      2. 2026-10-06 Steers: 3 weighings, INCOMPLETE
+         fields: tag, weight, paddock
+         pages: 54
+      3. 2026-10-07 Heifers: 3 weighings, INCOMPLETE
+         fields: tag, weight, paddock
+         pages: 103
+      4. 2026-10-08 Drenching: 5 weighings, INCOMPLETE
+         fields: weight, dose_ml, tag
+         pages: 979
+      5. 2026-10-09 Cow check: 2 weighings, INCOMPLETE
+         fields: tag, paddock, score, weight
+         pages: 344
+      6. 2026-10-10 Weaning: 4 weighings, INCOMPLETE
+         fields: tag, dam, weight
+         pages: 560
+      7. 2026-10-11 Steers: 3 weighings, INCOMPLETE
+         fields: tag, weight, paddock
+         pages: 871
+      8. 2026-10-12 Heifers: 4 weighings, INCOMPLETE
+         fields: tag, weight, paddock
+         pages: 314
+
+      Uncertain fragments
+      1. 4 whole records: the dump is short, so no join is certain
+         pages: 265
+      2. 5 whole records: the dump is short, so no join is certain
+         pages: 433
+      3. 5 whole records: the dump is short, so no join is certain
+         pages: 544
+      4. 5 whole records: the dump is short, so no join is certain
+         pages: 676
+      5. 5 whole records: the dump is short, so no join is certain
+         pages: 838
+      6. 3 whole records: the dump is short, so no join is certain
+         pages: 944
+      7. 0 whole records: the dump is short, so no join is certain
+         pages: 989
+      8. 4 whole records: the dump is short, so no join is certain
+         pages: 998
+
+      Unreadable pages, which may be current or erased
+         pages: 1023
+
+      """
+    expect run_command("export dump -o out") == short_rescue(summary)
+    expect read_file("out/report.txt") == summary
 
     // The next calf, T0-5, has its weight on another page.
     expect read_file("out/session-01-2026-10-05-weaning.csv")
       == "tag,dam,weight\r\nT0-1,D353,259.6\r\nT0-2,D31,224.7\r\n"
         + "T0-3,D204,200.3\r\nT0-4,D318,244.4\r\n"
+  })
+}
+
+test "no join is made even if a dump only lost its last page" with scenarios {
+  with_tool(() => {
+    make_short_dump("--sessions 2 --head 20 --crossings 0", dropped: 1023)
+    summary = """
+      Recovered 7 weighings in 2 sessions of generation 42.
+      Pages: 2 in sessions, 4 in fragments, 217 erased, 1 unreadable, 800 blank.
+      The dump is short, so no pages are joined. Take it from the scale again.
+
+      Recovered sessions
+      1. 2026-10-05 Weaning: 4 weighings, INCOMPLETE
+         fields: tag, dam, weight
+         pages: 733
+      2. 2026-10-06 Steers: 3 weighings, INCOMPLETE
+         fields: tag, weight, paddock
+         pages: 280
+
+      Uncertain fragments
+      1. 6 whole records: the dump is short, so no join is certain
+         pages: 394
+      2. 7 whole records: the dump is short, so no join is certain
+         pages: 409
+      3. 5 whole records: the dump is short, so no join is certain
+         pages: 430
+      4. 7 whole records: the dump is short, so no join is certain
+         pages: 982
+
+      Unreadable pages, which may be current or erased
+         pages: 1023
+
+      """
+    expect run_command("scan dump") == short_rescue(summary)
+  })
+}
+
+test "a short dump exits with 1 even if every session that's left is complete" with scenarios {
+  with_tool(() => {
+    make_short_dump("--sessions 3 --head 3", dropped: 320)
+    summary = """
+      Recovered 6 weighings in 2 sessions of generation 42.
+      Pages: 2 in sessions, 0 in fragments, 220 erased, 1 unreadable, 801 blank.
+      The dump is short, so no pages are joined. Take it from the scale again.
+
+      Recovered sessions
+      1. 2026-10-05 Weaning: 3 weighings, complete
+         fields: tag, dam, weight
+         pages: 110
+      2. 2026-10-06 Steers: 3 weighings, complete
+         fields: tag, weight, paddock
+         pages: 1013
+
+      Unreadable pages, which may be current or erased
+         pages: 1023
+
+      """
+    expect run_command("scan dump") == short_rescue(summary)
   })
 }
 

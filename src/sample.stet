@@ -62,6 +62,11 @@ pub fn make(plan: Plan) -> Sample {
   Sample { dump, current, erased }
 }
 
+// Takes the page's bytes out of the dump, as a bad download would.
+pub fn Sample.drop_page(edit self, slot: Slot) {
+  @dump.remove_range(slot * page_size, (slot + 1) * page_size)
+}
+
 fn write_all(
   edit dump: [u8],
   sessions: [Weighings],

@@ -27,6 +27,9 @@ function give(source, row) {
 
 { sub(/\r$/, "") }
 
+# A reason may have a comma, which would split it in two.
+{ sub(/"[^"]*,[^"]*"/, "reason") }
+
 FILENAME == ARGV[1] {
   row = cells_from(2)
   title_of[row] = $1

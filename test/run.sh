@@ -52,6 +52,10 @@ expect_exit 0 sample -o many.dump --sessions 1024 --head 1 --damage 0
 expect_exit 0 export many.dump -o many
 test "$(ls many | wc -l)" -eq 1027
 
+# A nearly full memory that lost its first page, so that all the others are out of place.
+rescue short --sessions 30 --head 180 --drop-page 0
+test "$(cat short/report.txt short/*.csv | grep -c ' > ')" -eq 0
+
 expect_exit 2 export week.dump -o week
 expect_exit 2 scan /dev/null
 
