@@ -1,11 +1,7 @@
 # Notes
 
 ## Open questions
-- **What does the scale's memory look like?** SPEC.md calls it invented, so this project invents it: 1,024 pages in four banks, where a back-link gives a position in a bank, and only the lost directory knew which bank.
-- **When is a join ambiguous?** We take the strict reading: whenever any other readable page could stand on either side of it, or the back-link could name a page that's too damaged to read. The likelier of two pages is never picked.
-- **Can damage leave a written page perfectly blank?** We assume not. If it does, a lookalike in another bank that has lost its own next page takes its place, and a weight can go to the wrong animal, even with exit code 0. The safe alternative is to treat blank pages as unreadable, which would cut about 98% of the joins in a default sample.
-- **Does the generation mark wrap from 65,535 to 0?** We assume not. If it does, the new sessions are called erased and the old ones are recovered, even with exit code 0.
-- **Which generation is current?** The directory knew. We take the highest mark on any readable page, so if nothing survives from after the last erase, the sessions from before it are recovered.
+- **Should pages be looked for between the 128-byte boundaries of a short dump?** We don't, since pages are numbered by their place in the file. So after a loss that isn't a multiple of 128 bytes, the written pages that follow are unreadable, even if all their bytes are there, and a dump that lost just its first byte is refused. Looking for their checksums would give their whole records back, but they'd need another kind of number.
 
 ## Rules that must always hold
 1. A weight is never paired with an animal across a page join that the evidence leaves ambiguous.
@@ -18,6 +14,11 @@
 8. Each page of a short dump that can be read is still in exactly one session or fragment, with all its whole records.
 
 ## Other rules
+- The memory has the invented layout in README.md: 1,024 pages in four banks, where a back-link gives a position in a bank, and only the lost directory knew which bank.
+- A join is ambiguous whenever any other readable page could stand on either side of it, or the back-link could name a page that's too damaged to read. The likelier of two pages is never picked.
+- The highest mark on a readable page is the current generation.
+- The generation mark never wraps from 65,535 to 0.
+- Damage never leaves a written page perfectly blank, and a dump of full length has each page in its place.
 - A page whose body is damaged but whose header is sound keeps its place in the chain. Only the records that touch it are lost.
 - A session needs its first page intact. Otherwise its records are a fragment, with values but no field names.
 - A session ends before the first page that has a record which doesn't fit its fields, and the rest is a fragment. Fields are never used to choose between pages.
