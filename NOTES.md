@@ -1,7 +1,7 @@
 # Notes
 
 ## Open questions
-- **Should pages be looked for between the 128-byte boundaries of a short dump?** We don't, since pages are numbered by their place in the file. So after a loss that isn't a multiple of 128 bytes, the written pages that follow are unreadable, even if all their bytes are there, and a dump that lost just its first byte is refused. Looking for their checksums would give their whole records back, but they'd need another kind of number.
+- **Is a line of the roll that has only commas "empty"?** We take it so, since that's how a spreadsheet saves an empty row. For the same reason, empty cells at the end of a line don't count, so `Steers,S1,` has two filled cells and is read. `Steers,,S1` is refused.
 
 ## Rules that must always hold
 1. A weight is never paired with an animal across a page join that the evidence leaves ambiguous.
@@ -12,6 +12,9 @@
 6. No file is ever overwritten, least of all the dump.
 7. Whatever bytes a short dump has lost, and wherever, no record is put together from two of its pages.
 8. Each page of a short dump that can be read is still in exactly one session or fragment, with all its whole records.
+9. With a true and full roll, and within README.md's limits, no animal gets a weighing from another animal, session or week.
+10. Each listed animal either has a row in its session's roll sheet or is in reweigh.csv, never both.
+11. No weighing is in the roll sheets twice.
 
 ## Other rules
 - The memory has the invented layout in README.md: 1,024 pages in four banks, where a back-link gives a position in a bank, and only the lost directory knew which bank.
@@ -25,9 +28,17 @@
 - Pages that link in a loop are each a fragment of their own.
 - Sessions are numbered in the order of their titles, and then of their first pages.
 - In a short dump, a current fragment that isn't a first page has the reason "the dump is short, so no join is certain". First pages have the same reasons as in any dump.
+- Pages are never looked for between the 128-byte boundaries of a short dump.
 - A dump that's too long, or has no readable page, is refused.
 - Any unreadable page gives exit code 1, since it could have been a whole session. Erased pages don't.
 - An export that didn't finish isn't resumed. Its folder has to be emptied, or another one named.
 - The CSV files are for spreadsheets, so text that one would run or change, such as =1+1 or the tags 007, MAR12 and 5PM, gets a ' in front. Only English names of months are known.
 - A sample has two erased weeks under its current sessions, and its last session loses its last page to the power failure, unless that's its only page.
-- A sample that's refused writes nothing, and its key can't have the dump's path. If the key can't be saved once the dump has been, the dump stays, the message says so, and the exit code is 3.
+- A sample that's refused writes nothing, and its dump, key and roll each need a path of their own. If the key or the roll can't be saved once the dump has been, what's saved stays, nothing more is written, the message says so, and the exit code is 3.
+- A sample's roll has every animal that crossed the scale, even those whose page was never written.
+- A roll is UTF-8, with or without a byte-order mark. A line that isn't, or that has a quote which is never closed, is refused as "line N". Lines are counted from 1, with the empty ones, and an empty file is refused as line 1.
+- A tag that the scale stored as a number matches the roll as the sheets show it, so the number 7 isn't the tag 007.
+- A session is closed if its last recovered page has the scale's closing mark, even if it has lost records.
+- A listed session that was recovered is named as a source, even if it has no rows.
+- Only the ASCII letters and digits of a title go into a file's name, and only from its first 127 bytes, which is the most that a session's title can have.
+- The report shows no control character from a roll.
