@@ -19,6 +19,7 @@ type Command =
 data SampleOptions {
   out: cli.File,               // the new dump
   key: cli.File?,              // also write what was really weighed, as CSV
+  roll: cli.File?,             // also write who was weighed in each session, as CSV
   seed: Int = 1,               // the same seed gives the same dump
   sessions: SessionCount = 7,  // how many sessions were weighed since the last erase
   head: HeadCount = 60,        // how many animals each session has
@@ -51,7 +52,7 @@ fn write_failure(problem: io.Error) -> Failure {
 }
 
 fn make_sample(options: SampleOptions) -> u8 {
-  // A refused run has saved nothing, so it leaves no dump without its key.
+  // A refused run has saved nothing, so it leaves no dump without its key or its roll.
   claim if fails Failure.refused(_) { io.save_new never returned _ }
 
   SampleOptions { seed, sessions, head, damage, crossings, .. } = options
@@ -68,30 +69,48 @@ fn make_sample(options: SampleOptions) -> u8 {
   if options.drop_page is some(slot) { made.drop_page(slot) }
   out = options.out.path()
   {
-    if options.key is some(key) { check_key_path(key.path(), out) }
+    if options.key is some(key) { check_extra_path("key", key.path(), out) }
+    if options.roll is some(roll) { check_extra_path("roll", roll.path(), out) }
+    if options.key is some(key) and options.roll is some(roll) {
+      check_apart(key.path(), roll.path())
+    }
+
     io.save_new(out, made.dump)
   } catch io.Error(e) {
     fail write_failure(e)
   }
 
-  // It's too late to refuse now, even if another run has just taken the key's name.
+  // It's too late to refuse now, even if another run has just taken one of these names.
   if options.key is some(key) {
     io.save_new(key.path(), sheets.answer_key(made)) catch e {
-      fail Failure.write_failed("the dump was written, but its key wasn't: {e}")
+      unsaved = if options.roll is none { "its key wasn't" } else { "its key and roll weren't" }
+      fail Failure.write_failed("the dump was written, but {unsaved}: {e}")
+    }
+  }
+
+  if options.roll is some(roll) {
+    io.save_new(roll.path(), sheets.true_roll(made)) catch e {
+      fail Failure.write_failed("the dump was written, but its roll wasn't: {e}")
     }
   }
 
   0
 }
 
-// Finds what would have the key refused, while the dump is still unwritten.
-fn check_key_path(key: Path, dump: Path) {
-  if io.exists(key) { fail io.error(key, :exists) }
+// Finds what would have the key or the roll refused, while the dump is still unwritten.
+fn check_extra_path(name: Str, path: Path, dump: Path) {
+  if io.exists(path) { fail io.error(path, :exists) }
 
   // Opening it fails in another way if there's a file in place of one of its folders.
-  _ = io.open(key) catch io.Error { reason: :missing, .. } {}
-  if io.is_within(key, dump) {
-    fail Failure.refused("the key needs a path apart from the dump's")
+  _ = io.open(path) catch io.Error { reason: :missing, .. } {}
+  if io.is_within(path, dump) {
+    fail Failure.refused("the {name} needs a path apart from the dump's")
+  }
+}
+
+fn check_apart(key: Path, roll: Path) {
+  if io.is_within(roll, key) or io.is_within(key, roll) {
+    fail Failure.refused("the roll needs a path apart from the key's")
   }
 }
 

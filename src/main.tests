@@ -83,6 +83,55 @@ test "sample says so if it leaves a dump without its key" with scenarios {
   })
 }
 
+test "sample writes its true roll, and the same dump and key as without it" with scenarios {
+  with_tool(() => {
+    plan = "--sessions 4 --head 20"
+    expect run_command("sample -o plain --key plain.key {plan}") == CommandResult {}
+    expect run_command("sample -o dump --key key --roll roll {plan}") == CommandResult {}
+    var due = "session,tag\r\n"
+    for day, title in ["05 Weaning", "06 Steers", "07 Heifers", "08 Drenching"] {
+      for animal in 1..=20 { due.add("2026-10-{title},T{day}-{animal}\r\n") }
+    }
+
+    expect read_file("roll") == due and read_file("key") == read_file("plain.key")
+    expect read_file_bytes("dump") == read_file_bytes("plain")
+  })
+}
+
+test "sample writes nothing unless the roll has a free path of its own" with scenarios {
+  with_tool(() => {
+    (paths, message) = each(
+      ("--key key --roll precious", `"precious": it already exists`),
+      ("--key key --roll precious/roll", `"precious/roll": it isn't a folder`),
+      ("--roll ./dump", "the roll needs a path apart from the dump's"),
+      ("--roll dump/roll", "the roll needs a path apart from the dump's"),
+      ("--key key --roll ./key", "the roll needs a path apart from the key's"),
+      ("--key key --roll key/roll", "the roll needs a path apart from the key's"),
+      ("--key roll/key --roll roll", "the roll needs a path apart from the key's"),
+    )
+    expect run_command("sample -o dump {paths}") == refusal(message)
+    expect ["dump", "key", "roll"].all(name => read_file_bytes(name) is none)
+    expect read_file("precious") == "keep me"
+  })
+}
+
+test "sample says so if it leaves a dump without its roll" with scenarios {
+  with_tool(() => {
+    (paths, unsaved) = each(
+      ("--key key --roll nowhere/file", "its roll wasn't"),
+      ("--key nowhere/file --roll roll", "its key and roll weren't"),
+    )
+    expect run_command("sample -o dump {paths}") == CommandResult {
+      exit_code: 3,
+      stderr: "scale-rescue: the dump was written, but {unsaved}: "
+        + `"nowhere/file": no such file or folder`
+        + "\n",
+    }
+
+    expect read_file_bytes("dump")?.size == 131_072 and read_file("roll") is none
+  })
+}
+
 test "sample refuses numbers that are out of range" with scenarios {
   with_tool(() => {
     expect run_command("sample -o dump --head 2000")

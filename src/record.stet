@@ -225,6 +225,11 @@ fn Definition.of_values(values: [Value]) -> Definition? {
   Definition { title, fields }
 }
 
+// The position of the first field that's called tag, in any case.
+pub fn Definition.tag_position(self) -> Int? {
+  @fields.find_where(field => field.name.equals_no_case_ascii("tag"))
+}
+
 // Returns a record's values, if it has one of the right kind for each field.
 pub fn Definition.read_row(self, bytes: [u8]) -> List<Value>? {
   claim if result is some(values) { bytes == row_bytes(values) and fits(values, self) }

@@ -3,10 +3,12 @@ import codec
 import csv { ColumnFormat }
 import time
 import ./findings { Finding, Record }
+import ./herd { Weighings }
 import ./memory { Memory }
 import ./record { Definition, Value }
 import ./report
 import ./rescue { Rescue, Session }
+import ./roll
 import ./sample { Sample }
 
 pub data Sheet { name: Text, text: Text }
@@ -127,10 +129,13 @@ fn Line.to_csv(self, padding: Size = 0) -> Text {
   writer.take_text()
 }
 
+fn format_for(value: Value) -> ColumnFormat {
+  if value is :label(label) { format_for_label(label) } else { :general }
+}
+
 // `:words` keeps a spreadsheet from turning the tag 007 into 7, but not MAR12 into a date. `:codes`
 // does both, but it would put a ' on every tag that has a letter and a digit.
-fn format_for(value: Value) -> ColumnFormat {
-  :label(label) = value else return :general
+fn format_for_label(label: Str) -> ColumnFormat {
   text = label.trim().lower_ascii()
   if names_a_month(text) or looks_like_a_time(text) { :codes } else { :words }
 }
@@ -229,4 +234,25 @@ pub fn answer_key(made: Sample) -> Text {
   }
 
   sheet.take_text()
+}
+
+// Every crossing of the sample's current sessions, even those that were never written to a page.
+pub fn true_roll(made: Sample) -> Text {
+  var text = roll_line(roll.heading)
+  for truth in made.current {
+    Weighings { definition, rows } = truth.weighings
+    position = definition.tag_position() else panic("a sample's sessions have tags")
+    for row in rows {
+      text.add(roll_line([definition.title, row[position].cell()]))
+    }
+  }
+
+  text
+}
+
+// A roll's cells can be any text, and not just what the scale can show.
+fn roll_line(cells: [Text]) -> Text {
+  var writer = csv.Writer.for_people(',', cells.map(cell => format_for_label(cell)))
+  writer.write_row(cells)
+  writer.take_text()
 }
