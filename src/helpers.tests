@@ -3,6 +3,7 @@ import csv
 import ./memory { Memory, Slot, slot_count }
 import ./page { Body, Content, Header, Page }
 import ./record { Definition, Field, Label }
+import ./roll { Roll }
 
 // The dump has its full length, and every other page is blank.
 pub fn memory_of(pages: [(Slot, Content)]) -> Memory {
@@ -66,3 +67,34 @@ pub fn short_memory_of(pages: [(Slot, Content)]) -> Memory {
 pub fn cells_of(sheet: Str) -> List<List<Text>> {
   csv.rows(sheet, ',').map(row => row.map(cell => csv.unescape_formula(cell)))
 }
+
+// A first page with these tags' weighings, and no cut record.
+pub fn first_page(title: Label, tags: [Label], is_last: Bool = false) -> Content {
+  records = [definition(title)] + tags.map(tag => weighing(tag, 3000))
+  intact(Header { generation: 2, is_last }, Body { records })
+}
+
+// A current page whose link names only blank pages, so that it's a fragment.
+pub fn loose_page(take records: List<List<u8>>) -> Content {
+  intact(Header { generation: 2, counter: 9, link: 255 }, Body { records })
+}
+
+pub fn loose_tags(tags: [Label]) -> Content { loose_page(tags.map(tag => weighing(tag, 4000))) }
+
+// The pages go in the first slots, so fragments are numbered in this order.
+pub fn in_order(pages: [Content]) -> List<(Slot, Content)> {
+  List.filled_by(pages.size, at => (Slot(at), pages[at]))
+}
+
+// Writes out a roll from a short form, as in "Steers: S1 S2; Cows: C1".
+pub fn roll_file(sessions: Str) -> Text {
+  var file = "session,tag\n"
+  for session in sessions.split(';') {
+    (title, tags) = session.cut(':')
+    for tag in (tags else "").words() { file.add("{title},{tag}\n") }
+  }
+
+  file
+}
+
+pub fn roll_of(sessions: Str) -> Roll { Roll.read(roll_file(sessions)) }

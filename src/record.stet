@@ -239,5 +239,11 @@ pub fn Definition.read_row(self, bytes: [u8]) -> List<Value>? {
   }
 
   values = try decode(bytes)
-  if values.map(value => value.kind()) == @fields.map(field => field.kind) { values } else { none }
+  if @accepts(values) { values } else { none }
+}
+
+pub fn Definition.accepts(self, values: [Value]) -> Bool {
+  claim result == fits(values, self)
+
+  values.map(value => value.kind()) == @fields.map(field => field.kind)
 }

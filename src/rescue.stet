@@ -28,9 +28,13 @@ pub data Fragment { reason: Reason, pages: List<Slot>, findings: List<Finding> }
 
 pub data Rescue { sessions: List<Session>, fragments: List<Fragment> }
 
+pub fn Session.is_closed(self, memory: Memory) -> Bool {
+  @pages.last() is some(last) and memory.header(last)?.is_last == true
+}
+
 // It was closed on the scale, and every record of it was recovered.
 pub fn Session.is_complete(self, memory: Memory) -> Bool {
-  @losses.is_empty() and @pages.last() is some(last) and memory.header(last)?.is_last == true
+  @losses.is_empty() and @is_closed(memory)
 }
 
 // The fragments that may belong to a current session.

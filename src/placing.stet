@@ -1,0 +1,160 @@
+// Decides, from the roll, which session each current fragment belongs to.
+//
+// A fragment is only placed if no other session could have it, on the roll or not. Placing joins no
+// pages, so only whole records count.
+import ./findings { Record }
+import ./memory { Memory }
+import ./record { Value }
+import ./rescue { Fragment, Rescue, Session }
+import ./roll { Crossings, Roll }
+
+// A listed title, and the position of the tag in each record.
+pub data Way { title: Text, position: Size }
+
+pub type Outcome =
+  | untried  // It has no whole record.
+  | placed(Way)
+  | fits_nothing           // It may still fit a session that isn't on the roll.
+  | fits_many(List<Text>)  // These are the titles, distinct and sorted.
+  | clashes
+
+// The recovered session of a listed title. `at` is its place among the rescue's sessions.
+pub data Host { at: Size, tag_position: Size, tags: Set<Text> }
+
+// Each holds the title.
+pub type Mismatch = shared_title(Text) | no_tag_field(Text)
+
+// A fragment's whole records. `columns` has their cells at each position that they all have.
+data Piece {
+  rows: List<List<Value>>,
+  columns: List<Set<Text>>,
+  is_empty: Bool,
+  is_spoiled: Bool,  // It has a malformed record, or was cut off because a record didn't fit.
+  has_first_page: Bool,
+}
+
+// Returns the recovered session of each listed title that has one.
+pub fn find_hosts(rescued: Rescue, roll: Roll) -> Map<Text, Host> {
+  var hosts = Map<Text, Host>()
+  for at, session in rescued.sessions {
+    title = session.definition.title
+    if not roll.titles.has(title) { continue }
+    if hosts.has(title) { fail Mismatch.shared_title(title) }
+    tag_position = session.definition.tag_position() else fail Mismatch.no_tag_field(title)
+    tags = tags_at(session.rows.map(row => row.values), tag_position)
+    hosts[title] = Host { at, tag_position, tags }
+  }
+
+  hosts
+}
+
+// Returns an outcome for each of the rescue's uncertain fragments.
+pub fn place(memory: Memory, rescued: Rescue, roll: Roll, hosts: Map<Text, Host>) -> List<Outcome> {
+  pieces = rescued.uncertain().map(fragment => piece_of(memory, fragment))
+  alone = pieces.map(piece => fit(memory, rescued, roll, hosts, piece))
+  List.filled_by(alone.size, at => {
+    if has_rival(roll, pieces, alone, at) { :clashes } else { alone[at] }
+  })
+}
+
+// The values of each of a fragment's whole records that isn't malformed.
+pub fn rows_of(fragment: Fragment) -> List<List<Value>> {
+  whole_records(fragment).filter_map(whole => record.decode(whole.bytes))
+}
+
+fn whole_records(fragment: Fragment) -> List<Record> {
+  fragment.findings.filter_map(finding => finding.whole_record())
+}
+
+fn piece_of(memory: Memory, fragment: Fragment) -> Piece {
+  rows = rows_of(fragment)
+  record_count = whole_records(fragment).size
+  width = rows.map(values => values.size).min() else 0
+  Piece {
+    rows,
+    columns: List.filled_by(width, position => tags_at(rows, position)),
+    is_empty: record_count == 0,
+    is_spoiled: rows.size < record_count or fragment.reason is :wrong_fields,
+    has_first_page: memory.header(fragment.pages[0]) is some(first) and first.link is none,
+  }
+}
+
+fn tags_at(rows: [List<Value>], position: Size) -> Set<Text> {
+  Set.of(rows.map(values => values[position].cell()))
+}
+
+// The outcome for a fragment, unless another clashes with it.
+fn fit(
+  memory: Memory,
+  rescued: Rescue,
+  roll: Roll,
+  hosts: Map<Text, Host>,
+  piece: Piece,
+) -> Outcome {
+  if piece.is_empty { return :untried }
+  if piece.is_spoiled { return :fits_nothing }
+  ways = ways_on_roll(memory, rescued, roll, hosts, piece)
+  if ways.is_empty() { return :fits_nothing }
+  unlisted = rescued.sessions.filter_map(session => {
+    title = session.definition.title
+    if not roll.titles.has(title) and may_continue(memory, session, piece) {
+      some("{title}")
+    } else {
+      none
+    }
+  })
+
+  if ways.size == 1 and unlisted.is_empty() { return :placed(ways[0]) }
+  :fits_many(Set.of(ways.map(way => way.title) + unlisted).keys().sorted())
+}
+
+fn ways_on_roll(
+  memory: Memory,
+  rescued: Rescue,
+  roll: Roll,
+  hosts: Map<Text, Host>,
+  piece: Piece,
+) -> List<Way> {
+  var ways = List<Way>()
+  for title, listed in roll.titles {
+    for position, tags in piece.columns {
+      if not tags.all(tag => listed.has(tag)) { continue }
+      is_welcome = if hosts.get(title) is some(host) {
+        position == host.tag_position
+          and may_continue(memory, rescued.sessions[host.at], piece)
+          and not clash(listed, tags, host.tags)
+      } else {
+        true
+      }
+
+      if is_welcome { ways.push(Way { title, position }) }
+    }
+  }
+
+  ways
+}
+
+fn may_continue(memory: Memory, session: Session, piece: Piece) -> Bool {
+  not session.is_closed(memory)
+    and not piece.has_first_page
+    and piece.rows.all(values => session.definition.accepts(values))
+}
+
+// The fragment at `at` would be placed, and so would another that clashes with it.
+fn has_rival(roll: Roll, pieces: [Piece], alone: [Outcome], at: Size) -> Bool {
+  :placed(way) = alone[at] else return false
+  listed = roll.titles[way.title]
+  tags = pieces[at].columns[way.position]
+  for other, outcome in alone {
+    :placed(rival) = outcome else continue
+    if other == at or rival.title != way.title { continue }
+    if clash(listed, tags, pieces[other].columns[rival.position]) { return true }
+  }
+
+  false
+}
+
+// An animal that crossed the scale once can't be in both.
+fn clash(listed: Crossings, one: Set<Text>, other: Set<Text>) -> Bool {
+  one.any(tag => other.has(tag) and listed.get(tag) == 1)
+}
