@@ -3,8 +3,11 @@ import cli
 import io
 import system
 import ./memory { Memory, Slot, dump_size }
+import ./placing { Mismatch }
 import ./report
 import ./rescue { Rescue }
+import ./roll { Roll }
+import ./roll_call { RollCall }
 import ./sample { HeadCount, Percent, SessionCount }
 import ./sheets { Sheet }
 
@@ -13,7 +16,7 @@ data Options { command: Command }
 
 type Command =
   | sample(SampleOptions)                  // make a damaged dump to practice on
-  | scan(dump: cli.File)                   // rebuild the chains, and say what can be recovered
+  | scan(dump: cli.File, ScanOptions)      // rebuild the chains, and say what can be recovered
   | export(dump: cli.File, ExportOptions)  // write the sessions and the fragments as CSV
 
 data SampleOptions {
@@ -28,12 +31,17 @@ data SampleOptions {
   drop_page: Slot?,            // leave this page out, as a bad download would
 }
 
+data ScanOptions {
+  roll: cli.File?,  // who was weighed in each session, as CSV headed session,tag
+}
+
 data ExportOptions {
   out: cli.File,  // a new or empty folder
 }
 
 Options is cli.Cli { command as "COMMAND" }
 SampleOptions is cli.Cli { out as "-o --out DUMP" }
+ScanOptions is cli.Cli {}
 ExportOptions is cli.Cli { out as "-o --out FOLDER" }
 
 const exit_incomplete: u8 = 1
@@ -138,7 +146,30 @@ fn load(path: Path) -> Memory {
   loaded
 }
 
-fn exit_code_for(loaded: Memory, rescued: Rescue) -> u8 {
+fn load_roll(path: Path) -> Roll {
+  file = io.read(path) catch e { fail Failure.refused("{e}") }
+  Roll.read(file) catch e { fail Failure.refused("line {e.line} of the roll: {e.why}") }
+}
+
+// Returns none if no roll was given.
+fn call_roll(loaded: Memory, rescued: Rescue, roll_file: cli.File?) -> RollCall? {
+  book = load_roll((try roll_file).path())
+  roll_call.call(loaded, rescued, book) catch mismatch {
+    fail Failure.refused(match mismatch {
+      :shared_title(title) => "the roll names \"{title}\", but more than one session has that title"
+      :no_tag_field(title) => "the roll names \"{title}\", but that session has no field called tag"
+    })
+  }
+}
+
+fn summary_of(loaded: Memory, rescued: Rescue, called: RollCall?) -> Text {
+  var summary = report.summarize(loaded, rescued)
+  if called is some(answer) { summary.add(report.summarize_roll(answer)) }
+  summary
+}
+
+fn exit_code_for(loaded: Memory, rescued: Rescue, called: RollCall?) -> u8 {
+  if called is some(answer) and not answer.is_all_weighed() { return exit_incomplete }
   if rescued.is_complete(loaded) { 0 } else { exit_incomplete }
 }
 
@@ -146,17 +177,21 @@ fn print(text: Str) {
   io.with_stdout(add => add(text)) catch e { fail write_failure(e) }
 }
 
-fn scan(dump: Path) -> u8 {
+fn scan(dump: Path, roll_file: cli.File?) -> u8 {
   claim if succeeds {
     any load(path) returned loaded {
-      path == dump and (result == 0) == rescue.rescue(loaded).is_complete(loaded)
+      path == dump and any call_roll(_, _, _) returned called {
+        (result == 0)
+          == (rescue.rescue(loaded).is_complete(loaded) and called?.is_all_weighed() != false)
+      }
     }
   }
 
   loaded = load(dump)
   rescued = rescue.rescue(loaded)
-  print(report.summarize(loaded, rescued))
-  exit_code_for(loaded, rescued)
+  called = call_roll(loaded, rescued, roll_file)
+  print(summary_of(loaded, rescued, called))
+  exit_code_for(loaded, rescued, called)
 }
 
 fn export(dump: Path, folder: Path) -> u8 {
@@ -181,7 +216,7 @@ fn export(dump: Path, folder: Path) -> u8 {
   }
 
   print(summary)
-  exit_code_for(loaded, rescued)
+  exit_code_for(loaded, rescued, none)
 }
 
 // The folder has to be empty, or another dump's sessions could pass for this one's. The report is
@@ -208,7 +243,7 @@ fn sheet_path(folder: Path, sheet: Sheet) -> Path { "{folder}/{sheet.name}" }
 fn run(command: Command) -> u8 {
   match command {
     :sample(options) => make_sample(options)
-    :scan(dump) => scan(dump.path())
+    :scan(dump, options) => scan(dump.path(), options.roll)
     :export(dump, options) => export(dump.path(), options.out.path())
   }
 }

@@ -3,8 +3,9 @@ import server/scenarios {
   write_file, CommandResult, check_concurrent, read_file, read_file_bytes, run_command,
 }
 import tasks
-import ./helpers { closing, dump_of, opening, weighing }
+import ./helpers { closing, dump_of, first_page, in_order, opening, roll_file, weighing }
 import ./page { Content }
+import ./record
 
 fn with_tool(scene: fn()) {
   scenarios.run(main, autostart: false, files: [("precious", "keep me")], scene)
@@ -405,5 +406,146 @@ test "whatever fails, an export that has its report is whole" with scenarios {
       expect read_file("out/session-01-steers.csv") == steers_sheet
       expect read_file("out/fragments.csv") is not none and read_file("out/erased.csv") is not none
     }
+  })
+}
+
+// Scans the dump with its roll, which has to leave the rest of the answer as it is without one.
+fn expect_roll_call(last_part: Str) {
+  plain = run_command("scan dump")
+  expect run_command("scan dump --roll roll")
+    == CommandResult { exit_code: 1, stdout: plain.stdout + last_part, stderr: plain.stderr }
+}
+
+test "a week's fragments are placed by its roll" with scenarios {
+  with_tool(() => {
+    expect run_command("sample -o dump --roll roll") == CommandResult {}
+    expect_roll_call("""
+
+      Roll: 385 of 420 weighed
+      1. 2026-10-05 Weaning: 52 of 60, from session 1
+         weigh again: T0-28, T0-29, T0-30, T0-31, T0-32, T0-33, T0-34, T0-35
+      2. 2026-10-06 Steers: 60 of 60, from session 2
+      3. 2026-10-07 Heifers: 52 of 60, from session 3, fragment 2
+         weigh again: T2-17, T2-18, T2-19, T2-20, T2-21, T2-22, T2-23, T2-24
+      4. 2026-10-08 Drenching: 53 of 60, from fragment 3, fragment 4
+         weigh again: T3-1, T3-2, T3-3, T3-4, T3-5, T3-6, T3-23
+      5. 2026-10-09 Cow check: 54 of 60, from session 4, fragment 1
+         weigh again: T4-9, T4-10, T4-11, T4-12, T4-13, T4-14
+      6. 2026-10-10 Weaning: 60 of 60, from session 5
+      7. 2026-10-11 Steers: 54 of 60, from session 6
+         weigh again: T6-55, T6-56, T6-57, T6-58, T6-59, T6-60
+
+      """)
+  })
+}
+
+test "so are the pages of a short dump" with scenarios {
+  with_tool(() => {
+    make_short_dump("--sessions 2 --head 20 --crossings 0 --roll roll", dropped: 1023)
+    expect_roll_call("""
+
+      Roll: 32 of 40 weighed
+      1. 2026-10-05 Weaning: 18 of 20, from session 1, fragment 2, fragment 4
+         weigh again: T0-5, T0-13
+      2. 2026-10-06 Steers: 14 of 20, from session 2, fragment 1, fragment 3
+         weigh again: T1-4, T1-11, T1-17, T1-18, T1-19, T1-20
+
+      """)
+  })
+}
+
+fn make_small_dump() {
+  expect run_command("sample -o dump --seed 3 --sessions 3 --head 20 --damage 10")
+    == CommandResult {}
+}
+
+// A line for each of these animals of that day.
+fn crossings(title: Str, day: Int, first: Int, last: Int) -> List<Text> {
+  List.filled_by(last - first + 1, at => "{title},T{day}-{first + at}")
+}
+
+test "a fragment whose animals are all in two sessions is left out" with scenarios {
+  with_tool(() => {
+    make_small_dump()
+    title = "2026-10-06 Steers"
+    var lines: List<Text> = ["\u{feff}session,tag"]
+    lines += crossings("2026-10-07 Heifers", 2, 1, 20)
+    lines += ["", "\"{title}\",\"T1-3\"", " {title} , T1-4 ", "{title},'T1-5"]
+    lines += crossings(title, 1, 6, 20) + crossings(title, 2, 12, 16)
+    lines += ["{title},T1-11", "{title},X1-10"]
+    lines += crossings("2026-10-05 Weaning", 0, 1, 20)
+    write_file("roll", lines.join("\r\n") + "\r\n")
+    expect_roll_call("""
+
+      Roll: 47 of 64 weighed
+      1. 2026-10-07 Heifers: 10 of 20, from session 3
+         weigh again: T2-11, T2-12, T2-13, T2-14, T2-15, T2-16, T2-17, T2-18,
+                      T2-19, T2-20
+      2. 2026-10-06 Steers: 17 of 24, from session 2, fragment 2
+         weigh again: T1-11, T2-12, T2-13, T2-14, T2-15, T2-16, X1-10
+         not on the roll: T1-1, T1-2
+      3. 2026-10-05 Weaning: 20 of 20, from session 1
+      Fragment 1 isn't placed: it fits in more than one way (2026-10-06 Steers, 2026-10-07 Heifers).
+
+      """)
+  })
+}
+
+test "a fragment that a session off the roll could have is left out" with scenarios {
+  with_tool(() => {
+    make_small_dump()
+    lines = crossings("2026-10-05 weaning", 0, 1, 10) + crossings("2026-10-07 Heifers", 2, 1, 20)
+    write_file("roll", "session,tag\n{lines.join("\n")}\n")
+    expect_roll_call("""
+
+      Roll: 10 of 30 weighed
+      1. 2026-10-05 weaning: 0 of 10
+         weigh again: T0-1, T0-2, T0-3, T0-4, T0-5, T0-6, T0-7, T0-8,
+                      T0-9, T0-10
+      2. 2026-10-07 Heifers: 10 of 20, from session 3
+         weigh again: T2-11, T2-12, T2-13, T2-14, T2-15, T2-16, T2-17, T2-18,
+                      T2-19, T2-20
+      Session 1 isn't on the roll.
+      Session 2 isn't on the roll.
+      Fragment 1 isn't placed: it fits in more than one way (2026-10-06 Steers, 2026-10-07 Heifers).
+      Fragment 2 isn't placed: it fits nothing on the roll.
+
+      """)
+  })
+}
+
+test "with a roll, the exit code is also 1 if an animal has to be weighed again" with scenarios {
+  with_tool(() => {
+    (extra, sessions, exit_code) = each(
+      (Content.blank, "Steers: S1 S2 S3", 0),
+      (Content.blank, "Steers: S1 S1", 0),
+      (Content.blank, "", 0),
+      (Content.blank, "Steers: S1 S2 S3 S4", 1),
+      (Content.blank, "Steers: S1 S2 S3; Cows: S1", 1),
+      (Content.unreadable, "Steers: S1 S2 S3", 1),
+    )
+    write_file("dump", dump_of(steers() + [(memory.Slot(30), extra)]))
+    write_file("roll", roll_file(sessions))
+    expect run_command("scan dump --roll roll").exit_code == exit_code
+  })
+}
+
+test "a roll that's malformed, or that can't be matched with the dump, is refused" with scenarios {
+  with_tool(() => {
+    fields: List<record.Field> = [record.Field { name: "weight", kind: :tenths }]
+    body = page.Body { records: [record.Definition { title: "Hay", fields }.encode()] }
+    hay = helpers.intact(page.Header { generation: 2 }, body)
+    write_file("dump", dump_of(in_order([first_page("Cows", []), first_page("Cows", []), hay])))
+    write_file("bad", "session,tag\nWeaning,T0-1\nWeaning,\nWeaning,T0-3\n")
+    write_file("cows", roll_file("Cows: C1"))
+    write_file("hay", roll_file("Hay: B1"))
+    (name, message) = each(
+      ("missing", `"missing": no such file or folder`),
+      ("precious", "line 1 of the roll: the heading has to be session,tag"),
+      ("bad", "line 3 of the roll: expected a session's title and a tag"),
+      ("cows", `the roll names "Cows", but more than one session has that title`),
+      ("hay", `the roll names "Hay", but that session has no field called tag`),
+    )
+    expect run_command("scan dump --roll {name}") == refusal(message)
   })
 }

@@ -79,7 +79,8 @@ fn piece_of(memory: Memory, fragment: Fragment) -> Piece {
   }
 }
 
-fn tags_at(rows: [List<Value>], position: Size) -> Set<Text> {
+// The distinct cells at that position, in the order of the rows.
+pub fn tags_at(rows: [List<Value>], position: Size) -> Set<Text> {
   Set.of(rows.map(values => values[position].cell()))
 }
 

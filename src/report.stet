@@ -1,10 +1,14 @@
 // Tells the foreman what was recovered, what wasn't, and why.
+import printf
 import ./findings { Finding }
 import ./joins
 import ./memory { Memory, Slot, slot_count }
+import ./placing { Outcome }
 import ./rescue { Fragment, Reason, Rescue, Session }
+import ./roll_call { RollCall }
 
 const pages_per_line = 12
+const tags_per_line = 8
 
 // Where the report lists each page that may be current, as in "session 2".
 type Homes = Map<Slot, Text>
@@ -118,4 +122,43 @@ fn page_homes(memory: Memory, rescued: Rescue) -> Homes {
 
   for slot in memory.unreadable() { homes[slot] = "unreadable" }
   homes
+}
+
+// The report's last part, if there's a roll.
+pub fn summarize_roll(called: RollCall) -> Text {
+  weighed = called.tallies.sum(tally => tally.weighed_count)
+  listed = called.tallies.sum(tally => tally.listed_count())
+  var lines: List<Text> = ["", "Roll: {weighed} of {listed} weighed"]
+  for at, tally in called.tallies {
+    sources = tally.batches.map(batch => batch.source.name())
+    origin = if sources.is_empty() { "" } else { ", from {sources.join(", ")}" }
+    lines.push("{at + 1}. {tally.title}: {tally.weighed_count} of {tally.listed_count()}{origin}")
+    lines.append(tag_lines("   weigh again: ", tally.weigh_again))
+    lines.append(tag_lines("   not on the roll: ", tally.not_listed))
+  }
+
+  for number in called.unlisted_sessions { lines.push("Session {number} isn't on the roll.") }
+  for at, outcome in called.outcomes {
+    if why_not_placed(outcome) is some(why) { lines.push("Fragment {at + 1} isn't placed: {why}.") }
+  }
+
+  // Unlike the dump, a roll can have line breaks and terminal escapes in its text.
+  lines.map(line => printf.replace_control_chars(line) + "\n").join("")
+}
+
+fn tag_lines(label: Str, tags: [Text]) -> List<Text> {
+  groups = tags.chunks(tags_per_line).map(group => group.join(", "))
+  List.filled_by(groups.size, at => {
+    margin = if at == 0 { "{label}" } else { " ".repeat(label.size) }
+    "{margin}{groups[at]}{if at + 1 < groups.size { "," } else { "" }}"
+  })
+}
+
+fn why_not_placed(outcome: Outcome) -> Text? {
+  match outcome {
+    :untried | :placed(_) => none
+    :fits_nothing => "it fits nothing on the roll"
+    :fits_many(titles) => "it fits in more than one way ({titles.join(", ")})"
+    :clashes => "it clashes with another"
+  }
 }

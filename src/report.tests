@@ -1,5 +1,8 @@
-import ./helpers { closing, damaged, memory_of, opening, weighing }
+import ./helpers {
+  closing, damaged, first_page, in_order, loose_tags, memory_of, opening, roll_of, weighing,
+}
 import ./page { Content, Header }
+import ./roll { Roll }
 
 fn each_kind_of_page() -> List<(Slot, Content)> {
   [
@@ -94,3 +97,41 @@ test "a long list of pages is wrapped" {
   expect page_list(List.filled_by(13, at => Slot(at)), ",")
     == "0, 1, 2, 3, 4, 5, 6, 7, 8, 9, 10, 11,\n          12"
 }
+
+fn roll_part(pages: [Content], book: Roll) -> Text {
+  dump = memory_of(in_order(pages))
+  summarize_roll(roll_call.call(dump, rescue.rescue(dump), book))
+}
+
+test "the roll's part has each kind of line, and no tag twice" {
+  pages = [
+    first_page("S", ["9", "8", "9", "S1", "7", "6", "5", "4", "3", "2", "1"]),
+    first_page("Empty", []),
+    first_page("Unlisted", [], is_last: true),
+    loose_tags([]),
+    loose_tags(["S2", "S3"]),
+    loose_tags(["S4", "S4"]),
+    loose_tags(["S3"]),
+    loose_tags(["X"]),
+  ]
+  expect roll_part(pages, roll_of("S: S5 S4 S3 S2 S1 S5; Empty: E1")) == """
+
+    Roll: 2 of 6 weighed
+    1. S: 2 of 5, from session 2, fragment 3
+       weigh again: S5, S3, S2
+       not on the roll: 9, 8, 7, 6, 5, 4, 3, 2,
+                        1
+    2. Empty: 0 of 1, from session 1
+       weigh again: E1
+    Session 3 isn't on the roll.
+    Fragment 2 isn't placed: it clashes with another.
+    Fragment 4 isn't placed: it clashes with another.
+    Fragment 5 isn't placed: it fits nothing on the roll.
+
+    """
+}
+
+expect roll_part([], roll_of("")) == "\nRoll: 0 of 0 weighed\n"
+
+expect roll_part([], Roll.read("session,tag\n\"A\nB\",\u{1b}[2J"))
+  == "\nRoll: 0 of 1 weighed\n1. A\u{fffd}B: 0 of 1\n   weigh again: \u{fffd}[2J\n"
