@@ -36,7 +36,8 @@ data ScanOptions {
 }
 
 data ExportOptions {
-  out: cli.File,  // a new or empty folder
+  out: cli.File,    // a new or empty folder
+  roll: cli.File?,  // who was weighed in each session, as CSV headed session,tag
 }
 
 Options is cli.Cli { command as "COMMAND" }
@@ -194,29 +195,43 @@ fn scan(dump: Path, roll_file: cli.File?) -> u8 {
   exit_code_for(loaded, rescued, called)
 }
 
-fn export(dump: Path, folder: Path) -> u8 {
+fn export(dump: Path, folder: Path, roll_file: cli.File?) -> u8 {
   // What's saved, and the exit code, come from the rescue of this dump.
   claim before save_export(to, all_sheets, _) {
     to == folder and any load(path) returned loaded {
-      path == dump and all_sheets == sheets.export(loaded, rescue.rescue(loaded))
+      path == dump and any call_roll(_, _, _) returned called {
+        all_sheets == sheets.export(loaded, rescue.rescue(loaded)) + roll_sheets(called)
+      }
     }
   }
 
   claim if succeeds {
     save_export returned _ and any load(path) returned loaded {
-      path == dump and (result == 0) == rescue.rescue(loaded).is_complete(loaded)
+      path == dump and any call_roll(_, _, _) returned called {
+        (result == 0)
+          == (rescue.rescue(loaded).is_complete(loaded) and called?.is_all_weighed() != false)
+      }
     }
   }
 
   loaded = load(dump)
   rescued = rescue.rescue(loaded)
-  summary = report.summarize(loaded, rescued)
-  save_export(folder, sheets.export(loaded, rescued), summary) catch io.Error(e) {
+  called = call_roll(loaded, rescued, roll_file)
+  summary = summary_of(loaded, rescued, called)
+  save_export(
+    folder,
+    sheets.export(loaded, rescued) + roll_sheets(called),
+    summary,
+  ) catch io.Error(e) {
     fail write_failure(e)
   }
 
   print(summary)
-  exit_code_for(loaded, rescued, none)
+  exit_code_for(loaded, rescued, called)
+}
+
+fn roll_sheets(called: RollCall?) -> List<Sheet> {
+  if called is some(answer) { sheets.export_roll(answer) } else { [] }
 }
 
 // The folder has to be empty, or another dump's sessions could pass for this one's. The report is
@@ -244,7 +259,7 @@ fn run(command: Command) -> u8 {
   match command {
     :sample(options) => make_sample(options)
     :scan(dump, options) => scan(dump.path(), options.roll)
-    :export(dump, options) => export(dump.path(), options.out.path())
+    :export(dump, options) => export(dump.path(), options.out.path(), options.roll)
   }
 }
 

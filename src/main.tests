@@ -409,11 +409,14 @@ test "whatever fails, an export that has its report is whole" with scenarios {
   })
 }
 
-// Scans the dump with its roll, which has to leave the rest of the answer as it is without one.
+// Scans and exports the dump with its roll, which has to leave the rest of the answer as it is
+// without one.
 fn expect_roll_call(last_part: Str) {
   plain = run_command("scan dump")
-  expect run_command("scan dump --roll roll")
-    == CommandResult { exit_code: 1, stdout: plain.stdout + last_part, stderr: plain.stderr }
+  due = CommandResult { exit_code: 1, stdout: plain.stdout + last_part, stderr: plain.stderr }
+  expect run_command("scan dump --roll roll") == due
+  expect run_command("export dump -o out --roll roll") == due
+  expect read_file("out/report.txt") == due.stdout
 }
 
 test "a week's fragments are placed by its roll" with scenarios {
@@ -527,6 +530,7 @@ test "with a roll, the exit code is also 1 if an animal has to be weighed again"
     write_file("dump", dump_of(steers() + [(memory.Slot(30), extra)]))
     write_file("roll", roll_file(sessions))
     expect run_command("scan dump --roll roll").exit_code == exit_code
+    expect run_command("export dump -o out --roll roll").exit_code == exit_code
   })
 }
 
@@ -547,5 +551,26 @@ test "a roll that's malformed, or that can't be matched with the dump, is refuse
       ("hay", `the roll names "Hay", but that session has no field called tag`),
     )
     expect run_command("scan dump --roll {name}") == refusal(message)
+    expect run_command("export dump -o out --roll {name}") == refusal(message)
+
+    // Not even the folder was made, so its name is still free.
+    expect run_command("sample -o out") == CommandResult {}
+  })
+}
+
+test "whatever fails, an export that has its report has the roll's sheets too" with scenarios {
+  with_tool(() => {
+    write_file("dump", dump_of(steers()))
+    write_file("roll", roll_file("Steers: S1 S2 S3 S4"))
+    exit_code = simulate(() => run_command("export dump -o out --roll roll").exit_code)
+    scenarios.power_loss()
+    expect exit_code != 0
+    if exit_code == 1 { expect read_file("out/report.txt") is not none }
+    if read_file("out/report.txt") is not none {
+      expect read_file("out/session-01-steers.csv") == steers_sheet
+      expect read_file("out/roll-01-steers.csv")
+        == "source,tag,weight\r\nsession 1,S1,300.0\r\nsession 1,S2,520.0\r\nsession 1,S3,530.0\r\n"
+      expect read_file("out/reweigh.csv") == "session,tag\r\nSteers,S4\r\n"
+    }
   })
 }

@@ -9,6 +9,7 @@ import ./record { Definition, Value }
 import ./report
 import ./rescue { Rescue, Session }
 import ./roll
+import ./roll_call { RollCall, Tally }
 import ./sample { Sample }
 
 pub data Sheet { name: Text, text: Text }
@@ -17,8 +18,11 @@ pub data Sheet { name: Text, text: Text }
 data Line { remarks: List<Text> = [], values: List<Value> = [] }
 
 const remark_columns: List<Text> = ["source", "why", "pages", "found", "bytes"]
-const separators = ascii_set_where(byte => not byte.is_letter() and not byte.is_digit())
 const non_letters = ascii_set_where(byte => not byte.is_letter())
+
+// The most that a session's title can have. A longer one from a roll might not fit in a file's
+// name.
+const max_title_bytes = 127
 
 // They're the same, apart from the quotes and apostrophes that a CSV writer may add.
 spec fn reads_as(text: [u8], plain: [u8]) -> Bool { csv.appends_ignoring_quotes(text, "", plain) }
@@ -42,13 +46,13 @@ pub fn export(memory: Memory, rescued: Rescue) -> List<Sheet> {
   // Each session has a sheet under its own number and title, with its weighings and no others.
   claim result.size == rescued.sessions.size + 2
   claim every at, session in rescued.sessions {
-    result[at].name == file_name(at + 1, session.definition.title)
+    result[at].name == file_name("session", at + 1, session.definition.title)
       and shows_session(result[at].text, session)
   }
 
   var sheets = List<Sheet>(), uncertain = List<Line>(), erased = List<Line>()
   for at, session in rescued.sessions {
-    name = file_name(at + 1, session.definition.title)
+    name = file_name("session", at + 1, session.definition.title)
     sheets.push(Sheet { name, text: session_sheet(session) })
     uncertain.append(lines(memory, "session {at + 1}", "the session is incomplete", session.losses))
   }
@@ -63,16 +67,29 @@ pub fn export(memory: Memory, rescued: Rescue) -> List<Sheet> {
     erased.append(lines(memory, "erased {at + 1}", why, fragment.findings))
   }
 
-  sheets.push(Sheet { name: "fragments.csv", text: findings_sheet(uncertain) })
-  sheets.push(Sheet { name: "erased.csv", text: findings_sheet(erased) })
+  sheets.push(Sheet { name: "fragments.csv", text: numbered_sheet(remark_columns, uncertain) })
+  sheets.push(Sheet { name: "erased.csv", text: numbered_sheet(remark_columns, erased) })
   sheets
 }
 
-// The title comes from the dump, so only its letters and digits go into the name.
-fn file_name(number: Int, title: Str) -> Text {
-  var name = "session-{number.zero_pad(2)}"
-  for word in title.split_in(separators) {
-    if not word.is_empty() { name.add("-{word.lower_ascii()}") }
+// The sheets that a roll adds: one for each title, and then reweigh.csv.
+pub fn export_roll(called: RollCall) -> List<Sheet> {
+  var sheets = List<Sheet>(), reweigh = roll_line(roll.heading)
+  for at, tally in called.tallies {
+    sheets.push(Sheet { name: file_name("roll", at + 1, tally.title), text: tally_sheet(tally) })
+    for tag in tally.weigh_again { reweigh.add(roll_line([tally.title, tag])) }
+  }
+
+  sheets.push(Sheet { name: "reweigh.csv", text: reweigh })
+  sheets
+}
+
+// The title comes from the dump or the roll, so only its ASCII letters and digits go into the name.
+fn file_name(kind: Str, number: Int, title: Str) -> Text {
+  var name = "{kind}-{number.zero_pad(2)}"
+  start = title.bytes.first_items(max_title_bytes)
+  for word in start.split_where(byte => not byte.is_letter() and not byte.is_digit()) {
+    if not word.is_empty() { name.add("-{word.utf8_lossy().lower_ascii()}") }
   }
 
   name + ".csv"
@@ -101,10 +118,21 @@ fn session_sheet(session: Session) -> Text {
   text
 }
 
+fn tally_sheet(tally: Tally) -> Text {
+  rows = tally.batches.flat_map(batch => {
+    batch.rows.map(values => Line { remarks: [batch.source.name()], values })
+  })
+
+  definition = tally.definition else return numbered_sheet(["source"], rows)
+  var text = Line { remarks: ["source"], values: field_names(definition) }.to_csv()
+  for line in rows { text.add(line.to_csv()) }
+  text
+}
+
 // There are as many columns for values as the longest line needs.
-fn findings_sheet(all_lines: [Line]) -> Text {
+fn numbered_sheet(remark_names: [Text], all_lines: [Line]) -> Text {
   width = all_lines.map(line => line.values.size).max() else 0
-  heading = remark_columns + List.filled_by(width, at => "value {at + 1}")
+  heading = remark_names + List.filled_by(width, at => "value {at + 1}")
   var text = Line { remarks: heading }.to_csv()
   for line in all_lines { text.add(line.to_csv(padding: width - line.values.size)) }
   text

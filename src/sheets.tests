@@ -1,11 +1,13 @@
 import csv
 import time
 import ./helpers {
-  cells_of, closing, damaged, intact, memory_of, opening, short_memory_of, weighing,
+  cells_of, closing, damaged, first_page, in_order, intact, loose_page, loose_tags, memory_of,
+  opening, roll_of, short_memory_of, weighing,
 }
 import ./memory { Slot }
 import ./page { Body, Content, Header }
 import ./record { Field, Label }
+import ./roll { Roll }
 
 fn exported(pages: [(Slot, Content)]) -> Map<Text, List<Text>> { sheets_of(memory_of(pages)) }
 
@@ -188,5 +190,54 @@ test "a page that doesn't fit the fields is listed, as is a record cut at its le
   ]
 }
 
-expect file_name(3, "../Cow check/") == "session-03-cow-check.csv"
-expect file_name(100, "") == "session-100.csv"
+expect file_name("session", 3, "../Cow check/") == "session-03-cow-check.csv"
+expect file_name("session", 100, "") == "session-100.csv"
+expect file_name("roll", 1, "Kühe\u{202e}\n2") == "roll-01-k-he-2.csv"
+expect file_name("roll", 1, "A".repeat(300)) == "roll-01-{"a".repeat(127)}.csv"
+
+fn roll_sheets(pages: [Content], book: Roll) -> List<(Text, List<Text>)> {
+  dump = memory_of(in_order(pages))
+  export_roll(roll_call.call(dump, rescue.rescue(dump), book))
+    .map(sheet => (sheet.name, sheet.text.lines().map(line => "{line}")))
+}
+
+test "each title gets a sheet, with its session's rows and then its fragments'" {
+  pages = [
+    loose_tags(["S4"]),
+    loose_page([
+      record.encode([:whole(5), :label("C1")]),
+      record.encode([:whole(6), :label("C2"), :tenths(7)]),
+    ]),
+    closing(99, 5200, weighing("S3", 5300)),
+    opening("Steers", "X1", "S2"),
+  ]
+  expect roll_sheets(pages, roll_of("Steers: S2 S3 S4; Cow check: C3 C2 C1; Bulls: S2")) == [
+    (
+      "roll-01-steers.csv",
+      ["source,tag,weight", "session 1,X1,300.0", "fragment 1,S4,400.0", "fragment 3,S3,530.0"],
+    ),
+    (
+      "roll-02-cow-check.csv",
+      ["source,value 1,value 2,value 3", "fragment 2,5,C1,", "fragment 2,6,C2,0.7"],
+    ),
+    ("roll-03-bulls.csv", ["source"]),
+    ("reweigh.csv", ["session,tag", "Steers,S2", "Cow check,C3", "Bulls,S2"]),
+  ]
+}
+
+test "a spreadsheet won't run or change a title or a tag in the roll's sheets" {
+  tag: Label = each("=1+1", "007", "MAR12", "5PM")
+  made = roll_sheets(
+    [first_page("S", [tag]), loose_page([record.encode([:label(tag)])])],
+    roll_of("S: {tag}; L: '{tag}"),
+  )
+  expect csv.rows(made[0].1[1], ',') == [["session 1", "'{tag}", "300.0"]]
+  expect csv.rows(made[1].1[1], ',') == [["fragment 1", "'{tag}"]]
+  reweigh = roll_sheets([], roll_of("{tag}: {tag}"))[1].1
+  expect csv.rows(reweigh[1], ',') == [["'{tag}", "'{tag}"]]
+}
+
+test "reweigh.csv has tags that the scale couldn't show" {
+  tag = each("Ü1", "A".repeat(200))
+  expect roll_sheets([], roll_of("S: {tag}"))[1].1 == ["session,tag", "S,{tag}"]
+}
