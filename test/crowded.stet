@@ -5,6 +5,8 @@ import /src/page { Body, Header, body_size }
 import /src/record { Definition, Field }
 import /src/report
 import /src/rescue
+import /src/roll { Roll }
+import /src/roll_call
 import /src/sheets
 
 // Each shape takes under a second, unless some work grows much faster than the dump.
@@ -47,7 +49,39 @@ fn Shape.dump(self) -> List<u8> {
   dump
 }
 
+// Half of the pages are open sessions, and the rest are fragments with the same fields. Every
+// record has the same tag, so each fragment is compared with every session and every other
+// fragment. Only the first `fitting` sessions list that tag.
+fn time_roll_call(fitting: Int) {
+  row = record.encode([:label("A")])
+  var dump = List<u8>(), file = "session,tag\n"
+  for slot in 0..slot_count {
+    var header = Header { generation: 2, counter: 9, link: 0 }, records = List<List<u8>>()
+    if slot < slot_count / 2 {
+      fields: List<Field> = [Field { name: "tag", kind: :label }]
+      header = Header { generation: 2 }
+      records.push(Definition { title: "{slot}", fields }.encode())
+      file.add("{slot},{if slot < fitting { "A" } else { "B" }}\n".repeat(50))
+    }
+
+    records.grow_by((body_size - records.sum(bytes => 1 + bytes.size)) / (1 + row.size), row)
+    dump.extend(page.encode(header, Body { records }))
+  }
+
+  loaded = Memory.read(dump)
+  rescued = rescue.rescue(loaded)
+  start = Clock.monotonic()
+  called = roll_call.call(loaded, rescued, Roll.read(file))
+  summary = report.summarize_roll(called)
+  sheet_count = sheets.export_roll(called).size
+  taken = Clock.monotonic() - start
+  Console.print("roll: {taken}, {sheet_count} sheets. {summary.lines()[1]}")
+  if taken > time_limit { fail error.other("a roll call took over {time_limit}") }
+}
+
 fn main() {
+  time_roll_call(fitting: 1)
+  time_roll_call(fitting: slot_count / 2)
   for shape in Shape.all {
     dump = shape.dump()
     start = Clock.monotonic()
