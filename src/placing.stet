@@ -2,6 +2,8 @@
 //
 // A fragment is only placed if no other session could have it, on the roll or not. Placing joins no
 // pages, so only whole records count.
+part proofs/placing
+
 import ./findings { Record }
 import ./memory { Memory }
 import ./record { Value }
@@ -25,16 +27,23 @@ pub data Host { at: Size, tag_position: Size, tags: Set<Text> }
 pub type Mismatch = shared_title(Text) | no_tag_field(Text)
 
 // A fragment's whole records. `columns` has their cells at each position that they all have.
-data Piece {
+type Piece {
   rows: List<List<Value>>,
   columns: List<Set<Text>>,
   is_empty: Bool,
   is_spoiled: Bool,  // It has a malformed record, or was cut off because a record didn't fit.
   has_first_page: Bool,
 }
+  claim @is_empty or @is_spoiled or any values in @rows { values.size == @columns.size }
+  claim every values in @rows { values.size >= @columns.size }
+  claim every position, tags in @columns {
+    every tag: Text { tags.has(tag) == has_tag(@rows, position, tag) }
+  }
 
 // Returns the recovered session of each listed title that has one.
 pub fn find_hosts(rescued: Rescue, roll: Roll) -> Map<Text, Host> {
+  claim if succeeds { are_hosts(rescued, roll, result) }
+
   var hosts = Map<Text, Host>()
   for at, session in rescued.sessions {
     title = session.definition.title
@@ -50,8 +59,30 @@ pub fn find_hosts(rescued: Rescue, roll: Roll) -> Map<Text, Host> {
 
 // Returns an outcome for each of the rescue's uncertain fragments.
 pub fn place(memory: Memory, rescued: Rescue, roll: Roll, hosts: Map<Text, Host>) -> List<Outcome> {
+  proved require are_hosts(rescued, roll, hosts)
+  claim result.size == rescued.uncertain().size
+
+  // A fragment is placed just if it has only one way to fit, and no other such clashes with it.
+  claim every at, fragment in rescued.uncertain() {
+    every way: Way {
+      (result[at] == :placed(way)) == any rows: List<List<Value>> {
+        would_be_placed(memory, rescued, roll, fragment, rows, way)
+          and not is_contested(memory, rescued, roll, rescued.uncertain(), at, rows, way)
+      }
+    }
+  }
+
   pieces = rescued.uncertain().map(fragment => piece_of(memory, fragment))
   alone = pieces.map(piece => fit(memory, rescued, roll, hosts, piece))
+  prove every at, fragment in rescued.uncertain() {
+    every way: Way {
+      every rows: List<List<Value>> {
+        would_be_placed(memory, rescued, roll, fragment, rows, way)
+          == (alone[at] == :placed(way) and rows == pieces[at].rows)
+      }
+    }
+  }
+
   List.filled_by(alone.size, at => {
     if has_rival(roll, pieces, alone, at) { :clashes } else { alone[at] }
   })
@@ -59,6 +90,10 @@ pub fn place(memory: Memory, rescued: Rescue, roll: Roll, hosts: Map<Text, Host>
 
 // The values of each of a fragment's whole records that isn't malformed.
 pub fn rows_of(fragment: Fragment) -> List<List<Value>> {
+  claim every rows: List<List<Value>> {
+    are_rows_of(fragment, rows) == (result.size == whole_records(fragment).size and rows == result)
+  }
+
   whole_records(fragment).filter_map(whole => record.decode(whole.bytes))
 }
 
@@ -67,6 +102,12 @@ fn whole_records(fragment: Fragment) -> List<Record> {
 }
 
 fn piece_of(memory: Memory, fragment: Fragment) -> Piece {
+  claim result.has_first_page == starts_session(memory, fragment)
+  claim every rows: List<List<Value>> {
+    is_usable(fragment, rows)
+      == (not result.is_empty and not result.is_spoiled and rows == result.rows)
+  }
+
   rows = rows_of(fragment)
   record_count = whole_records(fragment).size
   width = rows.map(values => values.size).min() else 0
@@ -81,6 +122,8 @@ fn piece_of(memory: Memory, fragment: Fragment) -> Piece {
 
 // The distinct cells at that position, in the order of the rows.
 pub fn tags_at(rows: [List<Value>], position: Size) -> Set<Text> {
+  claim every tag: Text { result.has(tag) == has_tag(rows, position, tag) }
+
   Set.of(rows.map(values => values[position].cell()))
 }
 
@@ -92,10 +135,19 @@ fn fit(
   hosts: Map<Text, Host>,
   piece: Piece,
 ) -> Outcome {
+  proved require are_hosts(rescued, roll, hosts)
+  claim every way: Way {
+    (result == :placed(way))
+      == (not piece.is_empty
+        and not piece.is_spoiled
+        and is_only_way(memory, rescued, roll, piece.rows, piece.has_first_page, way))
+  }
+
   if piece.is_empty { return :untried }
   if piece.is_spoiled { return :fits_nothing }
   ways = ways_on_roll(memory, rescued, roll, hosts, piece)
   if ways.is_empty() { return :fits_nothing }
+  prove ways.size < 2 or (ways[0] != ways[1] and ways.has(ways[0]) and ways.has(ways[1]))
   unlisted = rescued.sessions.filter_map(session => {
     title = session.definition.title
     if not roll.titles.has(title) and may_continue(memory, session, piece) {
@@ -116,19 +168,46 @@ fn ways_on_roll(
   hosts: Map<Text, Host>,
   piece: Piece,
 ) -> List<Way> {
+  proved require are_hosts(rescued, roll, hosts) and not piece.is_empty and not piece.is_spoiled
+  claim every way: Way {
+    result.count_of(way)
+      == Int(could_be_from(memory, rescued, roll, piece.rows, piece.has_first_page, way))
+  }
+
   var ways = List<Way>()
   for title, listed in roll.titles {
-    for position, tags in piece.columns {
-      if not tags.all(tag => listed.has(tag)) { continue }
-      is_welcome = if hosts.get(title) is some(host) {
-        position == host.tag_position
-          and may_continue(memory, rescued.sessions[host.at], piece)
-          and not clash(listed, tags, host.tags)
-      } else {
-        true
+    invariant every way: Way {
+      ways.count_of(way) == Int(
+        not _rest.has(way.title)
+          and could_be_from(memory, rescued, roll, piece.rows, piece.has_first_page, way)
+      )
+    }
+
+    spec earlier = ways
+    for position in 0..piece.columns.size {
+      invariant every way: Way {
+        ways.count_of(way)
+          == earlier.count_of(way) + Int(
+            way.title == title
+              and way.position < position
+              and could_be_from(memory, rescued, roll, piece.rows, piece.has_first_page, way)
+          )
       }
 
-      if is_welcome { ways.push(Way { title, position }) }
+      tags = piece.columns[position]
+      var is_fit = tags.all(tag => listed.has(tag))
+      if is_fit and hosts.get(title) is some(host) {
+        is_fit = position == host.tag_position
+          and may_continue(memory, rescued.sessions[host.at], piece)
+          and not clash(listed, tags, host.tags)
+      }
+
+      prove is_fit == could_be_from(memory, rescued, roll, piece.rows, piece.has_first_page, Way {
+        title,
+        position,
+      })
+
+      if is_fit { ways.push(Way { title, position }) }
     }
   }
 
@@ -136,6 +215,8 @@ fn ways_on_roll(
 }
 
 fn may_continue(memory: Memory, session: Session, piece: Piece) -> Bool {
+  claim result == could_continue(memory, session, piece.rows, piece.has_first_page)
+
   not session.is_closed(memory)
     and not piece.has_first_page
     and piece.rows.all(values => session.definition.accepts(values))
@@ -143,6 +224,14 @@ fn may_continue(memory: Memory, session: Session, piece: Piece) -> Bool {
 
 // The fragment at `at` would be placed, and so would another that clashes with it.
 fn has_rival(roll: Roll, pieces: [Piece], alone: [Outcome], at: Size) -> Bool {
+  proved require pieces.size == alone.size
+  claim result
+    == (alone[at] is :placed(way) and any other, outcome in alone {
+      other != at
+        and outcome is :placed(rival)
+        and share_a_crossing(roll, pieces[at].rows, way, pieces[other].rows, rival)
+    })
+
   :placed(way) = alone[at] else return false
   listed = roll.titles[way.title]
   tags = pieces[at].columns[way.position]
@@ -157,5 +246,7 @@ fn has_rival(roll: Roll, pieces: [Piece], alone: [Outcome], at: Size) -> Bool {
 
 // An animal that crossed the scale once can't be in both.
 fn clash(listed: Crossings, one: Set<Text>, other: Set<Text>) -> Bool {
+  claim result == any tag: Text { one.has(tag) and other.has(tag) and listed.get(tag) == 1 }
+
   one.any(tag => other.has(tag) and listed.get(tag) == 1)
 }

@@ -76,6 +76,16 @@ pub spec fn is_row(bytes: [u8], definition: Definition) -> Bool {
   any values: List<Value> { bytes == row_bytes(values) and fits(values, definition) }
 }
 
+spec fn is_called_tag(field: Field) -> Bool {
+  field.name.bytes is ['t' | 'T', 'a' | 'A', 'g' | 'G']
+}
+
+pub spec fn is_first_tag_field(definition: Definition, position: Int) -> Bool {
+  0 <= position < definition.fields.size
+    and is_called_tag(definition.fields[position])
+    and every before in 0..position { not is_called_tag(definition.fields[before]) }
+}
+
 // A value as the foreman reads it.
 pub spec fn shown(value: Value) -> [u8] {
   match value {
@@ -227,6 +237,8 @@ fn Definition.of_values(values: [Value]) -> Definition? {
 
 // The position of the first field that's called tag, in any case.
 pub fn Definition.tag_position(self) -> Int? {
+  claim every position: Int { (result == position) == is_first_tag_field(self, position) }
+
   @fields.find_where(field => field.name.equals_no_case_ascii("tag"))
 }
 
