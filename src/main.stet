@@ -154,6 +154,15 @@ fn load_roll(path: Path) -> Roll {
 
 // Returns none if no roll was given.
 fn call_roll(loaded: Memory, rescued: Rescue, roll_file: cli.File?) -> RollCall? {
+  claim if succeeds { (result is none) == (roll_file is none) }
+  claim if succeeds and result is some(called) {
+    any load_roll(path) returned book {
+      path == roll_file?.path() and any roll_call.call(from, sorted, listed) returned answer {
+        from == loaded and sorted == rescued and listed == book and answer == called
+      }
+    }
+  }
+
   book = load_roll((try roll_file).path())
   roll_call.call(loaded, rescued, book) catch mismatch {
     fail Failure.refused(match mismatch {
@@ -181,9 +190,11 @@ fn print(text: Str) {
 fn scan(dump: Path, roll_file: cli.File?) -> u8 {
   claim if succeeds {
     any load(path) returned loaded {
-      path == dump and any call_roll(_, _, _) returned called {
-        (result == 0)
-          == (rescue.rescue(loaded).is_complete(loaded) and called?.is_all_weighed() != false)
+      path == dump and any call_roll(from, sorted, file) returned called {
+        from == loaded
+          and sorted == rescue.rescue(loaded)
+          and file == roll_file
+          and (result == 0) == (sorted.is_complete(loaded) and called?.is_all_weighed() != false)
       }
     }
   }
@@ -199,17 +210,22 @@ fn export(dump: Path, folder: Path, roll_file: cli.File?) -> u8 {
   // What's saved, and the exit code, come from the rescue of this dump.
   claim before save_export(to, all_sheets, _) {
     to == folder and any load(path) returned loaded {
-      path == dump and any call_roll(_, _, _) returned called {
-        all_sheets == sheets.export(loaded, rescue.rescue(loaded)) + roll_sheets(called)
+      path == dump and any call_roll(from, sorted, file) returned called {
+        from == loaded
+          and sorted == rescue.rescue(loaded)
+          and file == roll_file
+          and all_sheets == sheets.export(loaded, sorted) + roll_sheets(called)
       }
     }
   }
 
   claim if succeeds {
     save_export returned _ and any load(path) returned loaded {
-      path == dump and any call_roll(_, _, _) returned called {
-        (result == 0)
-          == (rescue.rescue(loaded).is_complete(loaded) and called?.is_all_weighed() != false)
+      path == dump and any call_roll(from, sorted, file) returned called {
+        from == loaded
+          and sorted == rescue.rescue(loaded)
+          and file == roll_file
+          and (result == 0) == (sorted.is_complete(loaded) and called?.is_all_weighed() != false)
       }
     }
   }

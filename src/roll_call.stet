@@ -1,6 +1,6 @@
 // Gathers each listed title's weighings, and finds the animals that have none.
 import ./memory { Memory }
-import ./placing { Host, Outcome }
+import ./placing { Host, Outcome, Way }
 import ./record { Definition, Value }
 import ./rescue { Fragment, Rescue }
 import ./roll { Crossings, Roll }
@@ -33,14 +33,120 @@ pub fn Source.name(self) -> Text {
 
 pub fn Tally.listed_count(self) -> Int { @weighed_count + @weigh_again.size }
 
-pub fn RollCall.is_all_weighed(self) -> Bool { @tallies.all(tally => tally.weigh_again.is_empty()) }
+pub fn RollCall.is_all_weighed(self) -> Bool {
+  claim result == every tally in @tallies { tally.weigh_again.size == 0 }
+
+  @tallies.all(tally => tally.weigh_again.is_empty())
+}
+
+// The batch is all the rows of the session with that title, or of a fragment that can only be from
+// there.
+spec fn belongs(
+  memory: Memory,
+  rescued: Rescue,
+  roll: Roll,
+  fragments: [Fragment],
+  title: Text,
+  batch: Batch,
+) -> Bool {
+  match batch.source {
+    :session(number) => rescued.sessions.get(number - 1) is some(session)
+      and session.definition.title == title
+      and record.is_first_tag_field(session.definition, batch.tag_position)
+      and batch.rows == placing.values_of(session)
+    :fragment(number) => fragments.get(number - 1) is some(fragment)
+      and placing.would_be_placed(memory, rescued, roll, fragment, batch.rows, Way {
+        title,
+        position: batch.tag_position,
+      })
+  }
+}
+
+spec fn has_weighing(batches: [Batch], tag: Text) -> Bool {
+  any batch in batches { placing.has_tag(batch.rows, batch.tag_position, tag) }
+}
+
+// Each listed animal has a row or is to be weighed again, and never both.
+spec fn answers_for_all(tally: Tally, listed: Crossings) -> Bool {
+  every tag: Text {
+    tally.weigh_again.has(tag) == (listed.has(tag) and not has_weighing(tally.batches, tag))
+  }
+}
+
+spec fn has_all_sources(rescued: Rescue, outcomes: [Outcome], tally: Tally) -> Bool {
+  has_all_fragments(outcomes, tally.title, tally.batches)
+    and every at, session in rescued.sessions {
+      if session.definition.title == tally.title {
+        tally.definition == session.definition and tally.batches.first()?.source == :session(at + 1)
+      }
+    }
+}
+
+spec fn has_all_fragments(outcomes: [Outcome], title: Str, batches: [Batch]) -> Bool {
+  every at, outcome in outcomes {
+    if outcome is :placed(way) and way.title == title {
+      any batch in batches { batch.source == :fragment(at + 1) }
+    }
+  }
+}
+
+spec fn has_no_source_twice(batches: [Batch]) -> Bool {
+  every later in 0..batches.size {
+    every earlier in 0..later { batches[earlier].source != batches[later].source }
+  }
+}
 
 pub fn call(memory: Memory, rescued: Rescue, roll: Roll) -> RollCall {
+  claim if succeeds {
+    result.tallies.size == roll.titles.size and every at, tally in result.tallies {
+      tally.title == roll.titles.key_at(at) and answers_for_all(tally, roll.titles.value_at(at))
+    }
+  }
+
+  claim if succeeds {
+    every tally in result.tallies {
+      every batch in tally.batches {
+        belongs(memory, rescued, roll, rescued.uncertain(), tally.title, batch)
+      }
+    }
+  }
+
+  // Nothing that belongs to a title is left out of its tally.
+  claim if succeeds {
+    every tally in result.tallies { has_all_sources(rescued, result.outcomes, tally) }
+  }
+
+  // No session or fragment is given twice, under one title or under two.
+  claim if succeeds {
+    every at, tally in result.tallies {
+      has_no_source_twice(tally.batches) and every other in result.tallies[..at] {
+        every batch in tally.batches {
+          every rival in other.batches { rival.source != batch.source }
+        }
+      }
+    }
+  }
+
   hosts = placing.find_hosts(rescued, roll)
   outcomes = placing.place(memory, rescued, roll, hosts)
   fragments = rescued.uncertain()
   var tallies = List<Tally>(), unlisted_sessions = List<Int>()
-  for title, listed in roll.titles {
+  for at in 0..roll.titles.size {
+    invariant tallies.size == at and every done, tally in tallies {
+      tally.title == roll.titles.key_at(done)
+        and answers_for_all(tally, roll.titles.value_at(done))
+        and has_no_source_twice(tally.batches)
+        and has_all_sources(rescued, outcomes, tally)
+        and every batch in tally.batches {
+          belongs(memory, rescued, roll, fragments, tally.title, batch)
+            and if batch.source is :fragment(number) {
+              outcomes[number - 1] is :placed(way) and way.title == tally.title
+            }
+        }
+    }
+
+    title = roll.titles.key_at(at)
+    listed = roll.titles.value_at(at)
     var batches = placed_batches(fragments, outcomes, title), definition: Definition? = none
     if hosts.get(title) is some(host) {
       definition = rescued.sessions[host.at].definition
@@ -62,9 +168,30 @@ fn session_batch(rescued: Rescue, host: Host) -> Batch {
   Batch { source: :session(host.at + 1), tag_position: host.tag_position, rows }
 }
 
+spec fn is_placed(fragments: [Fragment], outcomes: [Outcome], title: Str, batch: Batch) -> Bool {
+  batch.source is :fragment(number)
+    and outcomes.get(number - 1) is some(:placed(way))
+    and way.title == title
+    and way.position == batch.tag_position
+    and fragments.get(number - 1) is some(fragment)
+    and every rows: List<List<Value>> {
+      if placing.are_rows_of(fragment, rows) { batch.rows == rows }
+    }
+}
+
 fn placed_batches(fragments: [Fragment], outcomes: [Outcome], title: Str) -> List<Batch> {
+  claim has_no_source_twice(result) and has_all_fragments(outcomes, title, result)
+  claim every batch in result { is_placed(fragments, outcomes, title, batch) }
+
   var batches = List<Batch>()
   for at, outcome in outcomes {
+    invariant has_all_fragments(outcomes[..at], title, batches)
+    invariant has_no_source_twice(batches) and every batch in batches {
+      is_placed(fragments, outcomes, title, batch)
+        and batch.source is :fragment(number)
+        and number <= at
+    }
+
     if outcome is :placed(way) and way.title == title {
       rows = placing.rows_of(fragments[at])
       batches.push(Batch { source: :fragment(at + 1), tag_position: way.position, rows })
@@ -80,8 +207,15 @@ fn tally_of(
   take definition: Definition?,
   take batches: List<Batch>,
 ) -> Tally {
+  claim answers_for_all(result, listed)
+  claim result.title == title
+    and result.definition == old definition
+    and result.batches == old batches
+
   var weighed = Set<Text>()
-  for batch in batches {
+  for at, batch in batches {
+    invariant every tag: Text { weighed.has(tag) == has_weighing(batches[..at], tag) }
+
     weighed.add_all(placing.tags_at(batch.rows, batch.tag_position))
   }
 
