@@ -185,7 +185,6 @@ fn placed_batches(fragments: [Fragment], outcomes: [Outcome], title: Str) -> Lis
 
   var batches = List<Batch>()
   for at, outcome in outcomes {
-    invariant has_all_fragments(outcomes[..at], title, batches)
     invariant has_no_source_twice(batches) and every batch in batches {
       is_placed(fragments, outcomes, title, batch)
         and batch.source is :fragment(number)

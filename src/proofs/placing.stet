@@ -180,5 +180,6 @@ pub proof fn true_roll_never_misleads(
 
   claim if would_be_placed(memory, rescued, roll, fragment, rows, chosen) { chosen == truth }
 
+  // The truth is always one of the ways that it fits, so a fragment with only one has no other.
   prove could_be_from(memory, rescued, roll, rows, starts_session(memory, fragment), truth)
 }
