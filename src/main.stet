@@ -42,8 +42,8 @@ data ExportOptions {
 
 Options is cli.Cli { command as "COMMAND" }
 SampleOptions is cli.Cli { out as "-o --out DUMP" }
-ScanOptions is cli.Cli {}
-ExportOptions is cli.Cli { out as "-o --out FOLDER" }
+ScanOptions is cli.Cli { roll as "--roll FILE" }
+ExportOptions is cli.Cli { out as "-o --out FOLDER", roll as "--roll FILE" }
 
 const exit_incomplete: u8 = 1
 const exit_refused: u8 = 2
