@@ -60,17 +60,7 @@ pub fn find_hosts(rescued: Rescue, roll: Roll) -> Map<Text, Host> {
 // Returns an outcome for each of the rescue's uncertain fragments.
 pub fn place(memory: Memory, rescued: Rescue, roll: Roll, hosts: Map<Text, Host>) -> List<Outcome> {
   proved require are_hosts(rescued, roll, hosts)
-  claim result.size == rescued.uncertain().size
-
-  // A fragment is placed just if it has only one way to fit, and no other such clashes with it.
-  claim every at, fragment in rescued.uncertain() {
-    every way: Way {
-      (result[at] == :placed(way)) == any rows: List<List<Value>> {
-        would_be_placed(memory, rescued, roll, fragment, rows, way)
-          and not is_contested(memory, rescued, roll, rescued.uncertain(), at, rows, way)
-      }
-    }
-  }
+  claim follows_rules(memory, rescued, roll, rescued.uncertain(), result)
 
   pieces = rescued.uncertain().map(fragment => piece_of(memory, fragment))
   alone = pieces.map(piece => fit(memory, rescued, roll, hosts, piece))
@@ -83,9 +73,28 @@ pub fn place(memory: Memory, rescued: Rescue, roll: Roll, hosts: Map<Text, Host>
     }
   }
 
-  List.filled_by(alone.size, at => {
-    if has_rival(roll, pieces, alone, at) { :clashes } else { alone[at] }
+  outcomes = List.filled_by(alone.size, at => {
+    if has_rival(roll, pieces, alone, at) { Outcome.clashes } else { alone[at] }
   })
+
+  // This step keeps the proof quick.
+  prove every at, outcome in outcomes {
+    every way: Way {
+      (outcome == :placed(way))
+        == (alone[at] == :placed(way)
+          and not is_contested(
+            memory,
+            rescued,
+            roll,
+            rescued.uncertain(),
+            at,
+            pieces[at].rows,
+            way,
+          ))
+    }
+  }
+
+  outcomes
 }
 
 // The values of each of a fragment's whole records that isn't malformed.

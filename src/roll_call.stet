@@ -98,6 +98,10 @@ spec fn has_no_source_twice(batches: [Batch]) -> Bool {
 
 pub fn call(memory: Memory, rescued: Rescue, roll: Roll) -> RollCall {
   claim if succeeds {
+    placing.follows_rules(memory, rescued, roll, rescued.uncertain(), result.outcomes)
+  }
+
+  claim if succeeds {
     result.tallies.size == roll.titles.size and every at, tally in result.tallies {
       tally.title == roll.titles.key_at(at) and answers_for_all(tally, roll.titles.value_at(at))
     }

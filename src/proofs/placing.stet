@@ -130,6 +130,24 @@ pub spec fn is_contested(
   }
 }
 
+// A fragment is placed just if it has only one way to fit, and no other such clashes with it.
+pub spec fn follows_rules(
+  memory: Memory,
+  rescued: Rescue,
+  roll: Roll,
+  fragments: [Fragment],
+  outcomes: [Outcome],
+) -> Bool {
+  outcomes.size == fragments.size and every at, fragment in fragments {
+    every way: Way {
+      (outcomes[at] == :placed(way)) == any rows: List<List<Value>> {
+        would_be_placed(memory, rescued, roll, fragment, rows, way)
+          and not is_contested(memory, rescued, roll, fragments, at, rows, way)
+      }
+    }
+  }
+}
+
 pub spec fn is_host(rescued: Rescue, title: Text, host: Host) -> Bool {
   rescued.sessions.get(host.at) is some(session)
     and session.definition.title == title
