@@ -1,7 +1,7 @@
 # Notes
 
 ## Open questions
-- **Is a line of the roll that has only commas "empty"?** We take it so, since that's how a spreadsheet saves an empty row. For the same reason, empty cells at the end of a line don't count, so `Steers,S1,` has two filled cells and is read. `Steers,,S1` is refused.
+- **If one title lists tags that match each other, such as 7 and 007, are they one animal or two?** We can't tell, so each spelling counts as an animal. Letting one row answer for both could give an animal another's weighing and keep it out of reweigh.csv, against rules 9 and 10. So there, and only there, a matching row isn't always enough: a spelling is sent back unless a row has that very spelling, or there are more matching rows than the other spellings have crossings, with only capitals forgiven or with zeros too. That can send back an animal which crossed twice, was typed in two ways and lost a weighing.
 
 ## Rules that must always hold
 1. A weight is never paired with an animal across a page join that the evidence leaves ambiguous.
@@ -15,6 +15,8 @@
 9. With a true and full roll, and within README.md's limits, no animal gets a weighing from another animal, session or week.
 10. Each listed animal either has a row in its session's roll sheet or is in reweigh.csv, never both.
 11. No weighing is in the roll sheets twice.
+12. An animal whose weight was recovered isn't sent back to the scale just for how the roll has its capitals or zeros, unless rule 9 or 10 needs that (see the open question).
+13. No sheet changes the spelling of a tag from the scale, apart from the usual ' marks.
 
 ## Other rules
 - The memory has the invented layout in README.md: 1,024 pages in four banks, where a back-link gives a position in a bank, and only the lost directory knew which bank.
@@ -37,7 +39,10 @@
 - A sample that's refused writes nothing, and its dump, key and roll each need a path of their own. If the key or the roll can't be saved once the dump has been, what's saved stays, nothing more is written, the message says so, and the exit code is 3.
 - A sample's roll has every animal that crossed the scale, even those whose page was never written.
 - A roll is UTF-8, with or without a byte-order mark. A line that isn't, or that has a quote which is never closed, is refused as "line N". Lines are counted from 1, with the empty ones, and an empty file is refused as line 1.
-- A tag that the scale stored as a number matches the roll as the sheets show it, so the number 7 isn't the tag 007.
+- A line of the roll that has only commas is empty, and empty cells at a line's end don't count. So `Steers,S1,` is read, and `Steers,,S1` is refused.
+- A tag that the scale stored as a number is matched as the sheets show it, so the number 7 matches 007, and 7.0 doesn't match 7.
+- For a clash, a tag is listed as many times as its title has lines that match it, however they're spelled.
+- "not on the roll" gives each of the scale's spellings once, even those that match each other.
 - A session is closed if its last recovered page has the scale's closing mark, even if it has lost records.
 - A listed session that was recovered is named as a source, even if it has no rows.
 - Only the ASCII letters and digits of a title go into a file's name, and only from its first 127 bytes, which is the most that a session's title can have.
