@@ -9,6 +9,7 @@ import ./memory { Memory }
 import ./record { Value }
 import ./rescue { Fragment, Rescue, Session }
 import ./roll { Crossings, Roll }
+import ./tags { TagKey, key_of, plain }
 
 // A listed title, and the position of the tag in each record.
 pub data Way { title: Text, position: Size }
@@ -21,23 +22,24 @@ pub type Outcome =
   | clashes
 
 // The recovered session of a listed title. `at` is its place among the rescue's sessions.
-pub data Host { at: Size, tag_position: Size, tags: Set<Text> }
+pub data Host { at: Size, tag_position: Size, keys: Set<TagKey> }
 
 // Each holds the title.
 pub type Mismatch = shared_title(Text) | no_tag_field(Text)
 
-// A fragment's whole records. `columns` has their cells at each position that they all have.
+// A fragment's whole records. `columns` has the keys of their cells at each position that they all
+// have.
 type Piece {
   rows: List<List<Value>>,
-  columns: List<Set<Text>>,
+  columns: List<Set<TagKey>>,
   is_empty: Bool,
   is_spoiled: Bool,  // It has a malformed record, or was cut off because a record didn't fit.
   has_first_page: Bool,
 }
   claim @is_empty or @is_spoiled or any values in @rows { values.size == @columns.size }
   claim every values in @rows { values.size >= @columns.size }
-  claim every position, tags in @columns {
-    every tag: Text { tags.has(tag) == has_tag(@rows, position, tag) }
+  claim every position, keys in @columns {
+    every key: TagKey { keys.has(key) == has_key(@rows, position, key) }
   }
 
 // Returns the recovered session of each listed title that has one.
@@ -50,8 +52,8 @@ pub fn find_hosts(rescued: Rescue, roll: Roll) -> Map<Text, Host> {
     if not roll.titles.has(title) { continue }
     if hosts.has(title) { fail Mismatch.shared_title(title) }
     tag_position = session.definition.tag_position() else fail Mismatch.no_tag_field(title)
-    tags = tags_at(session.rows.map(row => row.values), tag_position)
-    hosts[title] = Host { at, tag_position, tags }
+    keys = keys_at(session.rows.map(row => row.values), tag_position)
+    hosts[title] = Host { at, tag_position, keys }
   }
 
   hosts
@@ -122,18 +124,17 @@ fn piece_of(memory: Memory, fragment: Fragment) -> Piece {
   width = rows.map(values => values.size).min() else 0
   Piece {
     rows,
-    columns: List.filled_by(width, position => tags_at(rows, position)),
+    columns: List.filled_by(width, position => keys_at(rows, position)),
     is_empty: record_count == 0,
     is_spoiled: rows.size < record_count or fragment.reason is :wrong_fields,
     has_first_page: memory.header(fragment.pages[0]) is some(first) and first.link is none,
   }
 }
 
-// The distinct cells at that position, in the order of the rows.
-pub fn tags_at(rows: [List<Value>], position: Size) -> Set<Text> {
-  claim every tag: Text { result.has(tag) == has_tag(rows, position, tag) }
+fn keys_at(rows: [List<Value>], position: Size) -> Set<TagKey> {
+  claim every key: TagKey { result.has(key) == has_key(rows, position, key) }
 
-  Set.of(rows.map(values => values[position].cell()))
+  Set.of(rows.map(values => key_of(values[position].cell())))
 }
 
 // The outcome for a fragment, unless another clashes with it.
@@ -203,12 +204,12 @@ fn ways_on_roll(
           )
       }
 
-      tags = piece.columns[position]
-      var is_fit = tags.all(tag => listed.has(tag))
+      keys = piece.columns[position]
+      var is_fit = keys.all(key => listed.times(key) > 0)
       if is_fit and hosts.get(title) is some(host) {
         is_fit = position == host.tag_position
           and may_continue(memory, rescued.sessions[host.at], piece)
-          and not clash(listed, tags, host.tags)
+          and not clash(listed, keys, host.keys)
       }
 
       prove is_fit == could_be_from(memory, rescued, roll, piece.rows, piece.has_first_page, Way {
@@ -243,19 +244,21 @@ fn has_rival(roll: Roll, pieces: [Piece], alone: [Outcome], at: Size) -> Bool {
 
   :placed(way) = alone[at] else return false
   listed = roll.titles[way.title]
-  tags = pieces[at].columns[way.position]
+  keys = pieces[at].columns[way.position]
   for other, outcome in alone {
     :placed(rival) = outcome else continue
     if other == at or rival.title != way.title { continue }
-    if clash(listed, tags, pieces[other].columns[rival.position]) { return true }
+    if clash(listed, keys, pieces[other].columns[rival.position]) { return true }
   }
 
   false
 }
 
 // An animal that crossed the scale once can't be in both.
-fn clash(listed: Crossings, one: Set<Text>, other: Set<Text>) -> Bool {
-  claim result == any tag: Text { one.has(tag) and other.has(tag) and listed.get(tag) == 1 }
+fn clash(listed: Crossings, one: Set<TagKey>, other: Set<TagKey>) -> Bool {
+  claim result == any key: TagKey {
+    one.has(key) and other.has(key) and times_listed(listed, key) == 1
+  }
 
-  one.any(tag => other.has(tag) and listed.get(tag) == 1)
+  one.any(key => other.has(key) and listed.times(key) == 1)
 }

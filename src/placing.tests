@@ -52,13 +52,25 @@ test "only a session's first tag field counts, in any case and of any kind" {
     loose_page([record.encode([:label("D1"), :whole(7), :label("A")])]),
   ]
   expect outcomes(pages, "S: D1 7 A") == [placed("S", 1)]
-  expect outcomes(pages, "S: D1 007 A") == [:fits_nothing]
+  expect outcomes(pages, "S: D1 007 A") == [placed("S", 1)]
+  expect outcomes(pages, "S: D1 70 A") == [:fits_nothing]
 }
 
 test "a fragment clashes with a session's rows only over a tag that's listed once" {
   pages = [first_page("S", ["S1"]), loose_tags(["S1", "S2", "S2"])]
   expect outcomes(pages, "S: S1 S2") == [:fits_nothing]
   expect outcomes(pages, "S: S1 S2 S1") == [placed("S")]
+}
+
+test "tags that match are listed, counted and shared as one, however they're spelled" {
+  pages = [first_page("S", ["S01"]), loose_tags(["s1", "S002"])]
+  expect outcomes(pages, "S: S1 s2") == [:fits_nothing]
+  expect outcomes(pages, "S: S01 s1 s2") == [placed("S")]
+  expect outcomes(pages, "S: S01 s1 s2; H: S1 S2") == [:fits_many(["H", "S"])]
+
+  rivals = [loose_tags(["007"]), loose_page([record.encode([:whole(7)])])]
+  expect outcomes(rivals, "S: 7") == [:clashes, :clashes]
+  expect outcomes(rivals, "S: 7 007") == [placed("S"), placed("S")]
 }
 
 test "a title with no session is fitted once for each position" {

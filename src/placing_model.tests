@@ -14,7 +14,12 @@ data World { sessions: List<Session>, fragments: List<Fragment>, lines: List<(La
 
 const titles: List<Label> = ["D", "C", "B", "A"]
 
-fn any_tag(edit rng: Rng) -> Label { "{rng.below(5)}" }
+const tag_starts: List<Label> = ["a", "A", "a0", "A00"]
+
+// Each of five tags has four spellings, so two tags match if they end in the same digit.
+fn any_tag(edit rng: Rng) -> Label { "{tag_starts[rng.below(tag_starts.size)]}{rng.below(5)}" }
+
+fn is_match(one: Label, other: Label) -> Bool { one.bytes.last() == other.bytes.last() }
 
 fn any_row(edit rng: Rng, width: Size) -> List<Label> {
   List.filled_by(width, _ => any_tag(edit rng))
@@ -63,12 +68,16 @@ fn Fragment.page(self) -> Content {
 
 fn column(rows: [List<Label>], position: Size) -> List<Label> { rows.map(row => row[position]) }
 
+fn World.times_listed(self, title: Label, tag: Label) -> Int {
+  @lines.count(line => line.0 == title and is_match(line.1, tag))
+}
+
 fn World.clash(self, title: Label, one: [Label], other: [Label]) -> Bool {
-  one.any(tag => other.has(tag) and @lines.count(line => line == (title, tag)) == 1)
+  one.any(tag => other.any(rival => is_match(tag, rival)) and @times_listed(title, tag) == 1)
 }
 
 fn World.lists(self, title: Label, fragment: Fragment, position: Size) -> Bool {
-  fragment.rows.all(row => position < row.size and @lines.has((title, row[position])))
+  fragment.rows.all(row => position < row.size and @times_listed(title, row[position]) > 0)
 }
 
 // A way into a session that isn't on the roll has no position.

@@ -135,3 +135,15 @@ expect roll_part([], roll_of("")) == "\nRoll: 0 of 0 weighed\n"
 
 expect roll_part([], Roll.read("session,tag\n\"A\nB\",\u{1b}[2J"))
   == "\nRoll: 0 of 1 weighed\n1. A\u{fffd}B: 0 of 1\n   weigh again: \u{fffd}[2J\n"
+
+test "who goes back is spelled as on the roll, and who isn't on it as on the scale" {
+  pages = [first_page("S", ["Y012", "007", "X01", "x1", "X01"])]
+  expect roll_part(pages, roll_of("S: y12 y013 7 007")) == """
+
+    Roll: 2 of 4 weighed
+    1. S: 2 of 4, from session 1
+       weigh again: y013, 7
+       not on the roll: X01, x1
+
+    """
+}

@@ -1,8 +1,12 @@
 // The foreman's tally book: who crossed the scale in each session.
 import csv
+import ./tags { TagKey, key_of }
 
-// How many times each tag is listed, in the order that they first appear.
-pub type Crossings = Map<Text, Int>
+// A title's lines. `tags` has each one's tag, as the roll spells it.
+pub type Crossings { pub readonly tags: List<Text> = [], counts: Map<TagKey, Int> = Map() }
+  claim every key: TagKey {
+    (@counts.get(key) else 0) == @tags.count(tag => tags.plain(tag) == key)
+  }
 
 // The titles are in the order that they first appear too.
 pub data Roll { titles: Map<Text, Crossings> }
@@ -12,6 +16,18 @@ pub data BadLine { line: Int, why: Text }
 pub const heading: List<Text> = ["session", "tag"]
 
 const leniency = csv.Leniency { quotes: :allow_bare, trim_around_quotes: true, allow_lone_cr: true }
+
+fn Crossings.add(edit self, tag: Str) {
+  @tags.push(tag)
+  @counts.increment(key_of(tag))
+}
+
+// How many of the lines have a tag with this key, however they spell it.
+pub fn Crossings.times(self, key: TagKey) -> Int {
+  claim result == @tags.count(tag => tags.plain(tag) == key)
+
+  @counts.get(key) else 0
+}
 
 pub fn Roll.read(file: [u8]) -> Roll {
   text = csv.repair(text_of(file), ',', leniency)
@@ -27,7 +43,7 @@ pub fn Roll.read(file: [u8]) -> Roll {
       fail BadLine { line: input.line, why: "expected a session's title and a tag" }
     }
 
-    titles.get_or_insert(cells[0], Map()).increment(cells[1])
+    titles.get_or_insert(cells[0], Crossings {}).add(cells[1])
   }
 
   Roll { titles }

@@ -1,12 +1,18 @@
 fn listing(file: [u8]) -> List<Text> {
   Roll.read(file).titles.map((title, listed) => {
-    "{title}: {listed.map((tag, times) => "{tag} x{times}").join(", ")}"
+    lines = Set.of(listed.tags).map(tag => "{tag} x{listed.times(key_of(tag))}")
+    "{title}: {lines.join(", ")}"
   })
 }
 
 test "titles and tags keep the order that they first appear in, and crossings are counted" {
   expect listing("session,tag\nSteers,S2\nCows,S2\nSteers,S1\nSteers,S2\nsteers,s2")
     == ["Steers: S2 x2, S1 x1", "Cows: S2 x1", "steers: s2 x1"]
+}
+
+test "a tag keeps its spelling, and is counted with those that match it" {
+  expect listing("session,tag\nS,y07\nS,Y70\nS,Y7\nH,Y7")
+    == ["S: y07 x2, Y70 x1, Y7 x2", "H: Y7 x1"]
 }
 
 test "a roll is read however a spreadsheet saves it" {
@@ -48,5 +54,5 @@ test "whatever follows the heading is read or refused" (rest: List<u8>) {
     return
   }
 
-  expect roll.titles.all((title, listed) => title != "" and not listed.has(""))
+  expect roll.titles.all((title, listed) => title != "" and not listed.tags.has(""))
 }

@@ -4,6 +4,7 @@ import ./placing { Host, Outcome, Way }
 import ./record { Definition, Value }
 import ./rescue { Fragment, Rescue }
 import ./roll { Crossings, Roll }
+import ./tags { key_of }
 
 // Each holds its number in the report.
 pub type Source = session(Int) | fragment(Int)
@@ -62,14 +63,18 @@ spec fn belongs(
   }
 }
 
-spec fn has_weighing(batches: [Batch], tag: Text) -> Bool {
-  any batch in batches { placing.has_tag(batch.rows, batch.tag_position, tag) }
+// The tag of each row, as the scale spells it.
+spec fn row_tags(batches: [Batch]) -> [Text] {
+  batches.flat_map(
+    batch => batch.rows.map(values => values.get(batch.tag_position)?.cell() else "")
+  )
 }
 
 // Each listed animal has a row or is to be weighed again, and never both.
 spec fn answers_for_all(tally: Tally, listed: Crossings) -> Bool {
   every tag: Text {
-    tally.weigh_again.has(tag) == (listed.has(tag) and not has_weighing(tally.batches, tag))
+    tally.weigh_again.has(tag)
+      == (listed.tags.has(tag) and not tags.has_weighing(listed.tags, row_tags(tally.batches), tag))
   }
 }
 
@@ -215,20 +220,14 @@ fn tally_of(
     and result.definition == old definition
     and result.batches == old batches
 
-  var weighed = Set<Text>()
-  for at, batch in batches {
-    invariant every tag: Text { weighed.has(tag) == has_weighing(batches[..at], tag) }
-
-    weighed.add_all(placing.tags_at(batch.rows, batch.tag_position))
-  }
-
-  weigh_again = listed.keys().filter(tag => not weighed.has(tag))
+  weighed = batches.flat_map(batch => batch.rows.map(values => values[batch.tag_position].cell()))
+  weigh_again = tags.unweighed(listed.tags, weighed)
   Tally {
     title,
     definition,
     batches,
-    weighed_count: listed.size - weigh_again.size,
+    weighed_count: Set.of(listed.tags).size - weigh_again.size,
     weigh_again,
-    not_listed: weighed.keys().filter(tag => not listed.has(tag)),
+    not_listed: Set.of(weighed).keys().filter(tag => listed.times(key_of(tag)) == 0),
   }
 }

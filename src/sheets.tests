@@ -241,3 +241,20 @@ test "reweigh.csv has tags that the scale couldn't show" {
   tag = each("Ü1", "A".repeat(200))
   expect roll_sheets([], roll_of("S: {tag}"))[1].1 == ["session,tag", "S,{tag}"]
 }
+
+test "a roll's sheet spells a tag as the scale does, and reweigh.csv as the roll does" {
+  pages = [first_page("S", ["Y012", "007"]), loose_tags(["y13", "8"])]
+  expect roll_sheets(pages, roll_of("S: y12 7 Y013 008 y014 009")) == [
+    (
+      "roll-01-s.csv",
+      [
+        "source,tag,weight",
+        "session 1,Y012,300.0",
+        `"session 1","'007","300.0"`,
+        "fragment 1,y13,400.0",
+        "fragment 1,8,400.0",
+      ],
+    ),
+    ("reweigh.csv", ["session,tag", "S,y014", `"S","'009"`]),
+  ]
+}

@@ -1,8 +1,11 @@
-// Compares tags whose spellings may differ.
+// Compares tags whose spellings may differ, and finds the listed animals that have no row.
 
 // What's left of a tag without the differences that are forgiven. It's only for comparing, and
 // isn't text, so that it can't be shown in place of a spelling.
 pub type TagKey = List<u8>
+
+// How two spellings may differ.
+type Leeway = nothing | capitals | capitals_and_zeros
 
 // These spec functions restate README.md's account of matching, and so share nothing with the code.
 
@@ -48,4 +51,64 @@ pub fn key_of(tag: Str) -> TagKey {
   }
 
   kept
+}
+
+spec fn form(tag: Str, leeway: Leeway) -> [u8] {
+  match leeway {
+    :nothing => tag.bytes
+    :capitals => tag.bytes.map(small)
+    :capitals_and_zeros => plain(tag)
+  }
+}
+
+spec fn outnumbers_others(listed: [Text], weighed: [Text], tag: Text, leeway: Leeway) -> Bool {
+  weighed.count(row => form(row, leeway) == form(tag, leeway))
+    > listed.count(line => line != tag and form(line, leeway) == form(tag, leeway))
+}
+
+// More rows are like the tag than can be put down to the lines that are like it, but spelled in
+// another way. Usually there are no such lines, and any matching row is enough.
+pub spec fn has_weighing(listed: [Text], weighed: [Text], tag: Text) -> Bool {
+  any leeway in Leeway.all { outnumbers_others(listed, weighed, tag, leeway) }
+}
+
+fn Leeway.key(self, tag: Str) -> TagKey {
+  claim result == form(tag, self)
+
+  match self {
+    :nothing => copy tag.bytes
+    :capitals => tag.bytes.lower_ascii()
+    :capitals_and_zeros => key_of(tag)
+  }
+}
+
+fn Leeway.counts(self, tags: [Text]) -> Map<TagKey, Int> {
+  claim every key: TagKey {
+    (result.get(key) else 0) == tags.count(tag => form(tag, self) == key)
+  }
+
+  var counts = Map<TagKey, Int>()
+  for tag in tags { counts.increment(@key(tag)) }
+  counts
+}
+
+// Takes the tags of a title's lines and of its rows, and returns each listed spelling that has no
+// weighing, in the roll's order. If 7 and 007 are both listed they may be two animals, so neither
+// is given a row that could be the other's.
+pub fn unweighed(listed: [Text], weighed: [Text]) -> List<Text> {
+  claim every tag: Text {
+    result.has(tag) == (listed.has(tag) and not has_weighing(listed, weighed, tag))
+  }
+
+  own_lines = Leeway.nothing.counts(listed)
+  var left = Set.of(listed).keys()
+  for leeway in Leeway.all {
+    (lines, rows) = (leeway.counts(listed), leeway.counts(weighed))
+    left.retain(tag => {
+      key = leeway.key(tag)
+      (rows.get(key) else 0) <= lines[key] - own_lines[tag.bytes]
+    })
+  }
+
+  left
 }

@@ -35,3 +35,34 @@ test "every short tag has the model's key" {
     for tag in all { expect (tag, key_of(tag)) == (tag, model_key(tag)) }
   }
 }
+
+fn sent_back(listed: Str, weighed: Str) -> Text {
+  unweighed(listed.words().map(tag => "{tag}"), weighed.words().map(tag => "{tag}")).join(" ")
+}
+
+test "any matching row is enough, and the others go back once each, as the roll spells them" {
+  expect sent_back("y12 7 t0-5", "T00-005 Y12 007") == ""
+  expect sent_back("y012 7 7 t0-5 y012", "007 T0-50") == "y012 t0-5"
+  expect sent_back("", "7") == "" and sent_back("7", "") == "7"
+}
+
+test "of two listed tags that match, neither is given a row that could be the other's" {
+  expect sent_back("7 007", "007") == "7"
+  expect sent_back("7 007", "7") == "007"
+  expect sent_back("7 007", "007 7") == ""
+  expect sent_back("7 007", "") == "7 007"
+  expect sent_back("7 07", "007") == "7 07"
+  expect sent_back("y12 Y12", "Y12") == "y12"
+  expect sent_back("7 007 007", "007 007") == "7"
+}
+
+test "zeros still tell them apart on a roll in small letters" {
+  expect sent_back("y7 y007", "Y007") == "y7"
+  expect sent_back("y7 y007", "Y7") == "y007"
+}
+
+test "an animal that's typed in two ways isn't sent back if the rows leave no doubt" {
+  expect sent_back("y12 Y12", "Y12 Y12") == ""
+  expect sent_back("7 07", "007 007") == ""
+  expect sent_back("7 7 07", "007 007") == "07"
+}

@@ -1,14 +1,20 @@
 // The rules for placing a fragment, in terms of rows and sessions, and what they rule out.
 part of placing
 
-// One of the rows has this tag at that position.
-pub spec fn has_tag(rows: [List<Value>], position: Int, tag: Text) -> Bool {
-  any values in rows { values.get(position) is some(value) and value.cell() == tag }
+// At that position, one of the rows has a tag with this key.
+spec fn has_key(rows: [List<Value>], position: Int, key: TagKey) -> Bool {
+  any values in rows {
+    values.get(position) is some(value) and plain(value.cell()) == key
+  }
+}
+
+spec fn times_listed(listed: Crossings, key: [u8]) -> Int {
+  listed.tags.count(tag => plain(tag) == key)
 }
 
 spec fn are_listed(listed: Crossings, rows: [List<Value>], position: Int) -> Bool {
   every values in rows {
-    values.get(position) is some(value) and listed.has(value.cell())
+    values.get(position) is some(value) and times_listed(listed, plain(value.cell())) > 0
   }
 }
 
@@ -103,10 +109,10 @@ pub spec fn share_a_crossing(
   other_rows: [List<Value>],
   other_way: Way,
 ) -> Bool {
-  way.title == other_way.title and roll.titles.get(way.title) is some(listed) and any tag: Text {
-    has_tag(rows, way.position, tag)
-      and has_tag(other_rows, other_way.position, tag)
-      and listed.get(tag) == 1
+  way.title == other_way.title and roll.titles.get(way.title) is some(listed) and any key: TagKey {
+    has_key(rows, way.position, key)
+      and has_key(other_rows, other_way.position, key)
+      and times_listed(listed, key) == 1
   }
 }
 
@@ -152,8 +158,8 @@ pub spec fn is_host(rescued: Rescue, title: Text, host: Host) -> Bool {
   rescued.sessions.get(host.at) is some(session)
     and session.definition.title == title
     and record.is_first_tag_field(session.definition, host.tag_position)
-    and every tag: Text {
-      host.tags.has(tag) == has_tag(values_of(session), host.tag_position, tag)
+    and every key: TagKey {
+      host.keys.has(key) == has_key(values_of(session), host.tag_position, key)
     }
 }
 
@@ -164,13 +170,14 @@ pub spec fn are_hosts(rescued: Rescue, roll: Roll, hosts: Map<Text, Host>) -> Bo
     }
 }
 
-spec fn times_weighed(rows: [List<Value>], position: Int, tag: Text) -> Int {
-  rows.count(values => values.get(position) is some(value) and value.cell() == tag)
+spec fn times_weighed(rows: [List<Value>], position: Int, key: TagKey) -> Int {
+  rows.count(values => values.get(position) is some(value) and plain(value.cell()) == key)
 }
 
 // Suppose that a fragment was really weighed under `truth`, so that it's a later part of any
-// recovered session with that title, and that the roll lists each of their crossings. Then it's
-// never placed under another title, nor read with another value as its tag.
+// recovered session with that title, and that the roll lists each of their crossings, with any
+// capitals and zeros. Then it's never placed under another title, nor read with another value as
+// its tag.
 pub proof fn true_roll_never_misleads(
   memory: Memory,
   rescued: Rescue,
@@ -181,17 +188,17 @@ pub proof fn true_roll_never_misleads(
   chosen: Way,
 ) {
   require roll.titles.has(truth.title), every values in rows { truth.position < values.size }
-  require every tag: Text {
-    times_weighed(rows, truth.position, tag) <= (roll.titles[truth.title].get(tag) else 0)
+  require every key: TagKey {
+    times_weighed(rows, truth.position, key) <= times_listed(roll.titles[truth.title], key)
   }
 
   require every session in rescued.sessions {
     if session.definition.title == truth.title {
       could_continue(memory, session, rows, starts_session(memory, fragment))
         and record.is_first_tag_field(session.definition, truth.position)
-        and every tag: Text {
-          times_weighed(values_of(session) + rows, truth.position, tag)
-            <= (roll.titles[truth.title].get(tag) else 0)
+        and every key: TagKey {
+          times_weighed(values_of(session) + rows, truth.position, key)
+            <= times_listed(roll.titles[truth.title], key)
         }
     }
   }
