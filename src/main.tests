@@ -3,7 +3,7 @@ import server/scenarios {
   write_file, CommandResult, check_concurrent, read_file, read_file_bytes, run_command,
 }
 import tasks
-import ./helpers { closing, dump_of, first_page, in_order, opening, roll_file, weighing }
+import ./helpers { cells_of, closing, dump_of, first_page, in_order, opening, roll_file, weighing }
 import ./page { Content }
 import ./record
 
@@ -517,12 +517,131 @@ test "a fragment that a session off the roll could have is left out" with scenar
   })
 }
 
+const small_titles: List<Text> = ["2026-10-05 Weaning", "2026-10-06 Steers", "2026-10-07 Heifers"]
+
+// Writes the small dump's full roll, with the tag that `spell` gives for each day and animal.
+fn write_small_roll(spell: fn(Int, Int) -> Text) {
+  var file = "session,tag\n"
+  for day, title in small_titles {
+    for animal in 1..=20 { file.add("{title},{spell(day, animal)}\n") }
+  }
+
+  write_file("roll", file)
+}
+
+test "a roll may be in small letters" with scenarios {
+  with_tool(() => {
+    make_small_dump()
+    write_small_roll((day, animal) => "t{day}-{animal}")
+    expect_roll_call("""
+
+      Roll: 54 of 60 weighed
+      1. 2026-10-05 Weaning: 20 of 20, from session 1
+      2. 2026-10-06 Steers: 19 of 20, from session 2, fragment 2
+         weigh again: t1-11
+      3. 2026-10-07 Heifers: 15 of 20, from session 3, fragment 1
+         weigh again: t2-11, t2-17, t2-18, t2-19, t2-20
+
+      """)
+  })
+}
+
+test "a roll may have other zeros, which only reweigh.csv repeats" with scenarios {
+  with_tool(() => {
+    make_small_dump()
+    write_small_roll((day, animal) => "t0{day}-{animal.zero_pad(3)}")
+    expect_roll_call("""
+
+      Roll: 54 of 60 weighed
+      1. 2026-10-05 Weaning: 20 of 20, from session 1
+      2. 2026-10-06 Steers: 19 of 20, from session 2, fragment 2
+         weigh again: t01-011
+      3. 2026-10-07 Heifers: 15 of 20, from session 3, fragment 1
+         weigh again: t02-011, t02-017, t02-018, t02-019, t02-020
+
+      """)
+
+    steers_rows = cells_of(read_file("out/roll-02-2026-10-06-steers.csv") else panic("no sheet"))
+    expect steers_rows[1..].map(row => "Steers,{row[1]}")
+      == crossings("Steers", 1, 1, 10) + crossings("Steers", 1, 12, 20)
+    reweigh = cells_of(read_file("out/reweigh.csv") else panic("no reweigh.csv"))
+    expect reweigh[1..].map(row => row[1])
+      == ["t01-011", "t02-011", "t02-017", "t02-018", "t02-019", "t02-020"]
+  })
+}
+
+test "a near miss matches nothing, and a match can leave a fragment two ways to fit"
+    with scenarios {
+  with_tool(() => {
+    make_small_dump()
+    var lines: List<Text> = ["session,tag"]
+    for tag in ["T-1", "T02", "TO-3", "T0-40", "T0 5", "T0-6.0"] {
+      lines.push("{small_titles[0]},{tag}")
+    }
+
+    for animal in 7..=20 { lines.push("{small_titles[0]},t0-{animal.zero_pad(2)}") }
+    lines += crossings(small_titles[1], 1, 1, 20)
+    for animal in 12..=16 { lines.push("{small_titles[1]},t2-0{animal}") }
+    for animal in 1..=20 { lines.push("{small_titles[2]},t2-{animal.zero_pad(3)}") }
+    write_file("roll", lines.join("\n") + "\n")
+    expect_roll_call("""
+
+      Roll: 43 of 65 weighed
+      1. 2026-10-05 Weaning: 14 of 20, from session 1
+         weigh again: T-1, T02, TO-3, T0-40, T0 5, T0-6.0
+         not on the roll: T0-1, T0-2, T0-3, T0-4, T0-5, T0-6
+      2. 2026-10-06 Steers: 19 of 25, from session 2, fragment 2
+         weigh again: T1-11, t2-012, t2-013, t2-014, t2-015, t2-016
+      3. 2026-10-07 Heifers: 10 of 20, from session 3
+         weigh again: t2-011, t2-012, t2-013, t2-014, t2-015, t2-016, t2-017, t2-018,
+                      t2-019, t2-020
+      Fragment 1 isn't placed: it fits in more than one way (2026-10-06 Steers, 2026-10-07 Heifers).
+
+      """)
+  })
+}
+
+fn make_dump_of_three() {
+  expect run_command("sample -o dump --sessions 1 --head 3 --damage 0") == CommandResult {}
+}
+
+test "a roll that only differs in its capitals and zeros can give exit code 0" with scenarios {
+  with_tool(() => {
+    make_dump_of_three()
+    title = "2026-10-05 Weaning"
+    write_file(
+      "roll",
+      "session,tag,\r\n{title},t0-1,\r\n,,\r\n{title}, 'T000-02 ,\r\n{title},T0-3\r\n",
+    )
+    last_part = "\nRoll: 3 of 3 weighed\n1. {title}: 3 of 3, from session 1\n"
+    due = CommandResult { stdout: run_command("scan dump").stdout + last_part }
+    expect run_command("scan dump --roll roll") == due
+    expect run_command("export dump -o out --roll roll") == due
+  })
+}
+
+test "a title still has to match exactly" with scenarios {
+  with_tool(() => {
+    make_dump_of_three()
+    write_file("roll", roll_file("2026-10-05 weaning: t0-1 t0-2 t0-3"))
+    expect_roll_call("""
+
+      Roll: 0 of 3 weighed
+      1. 2026-10-05 weaning: 0 of 3
+         weigh again: t0-1, t0-2, t0-3
+      Session 1 isn't on the roll.
+
+      """)
+  })
+}
+
 test "with a roll, the exit code is also 1 if an animal has to be weighed again" with scenarios {
   with_tool(() => {
     (extra, sessions, exit_code) = each(
       (Content.blank, "Steers: S1 S2 S3", 0),
       (Content.blank, "Steers: S1 S1", 0),
       (Content.blank, "", 0),
+      (Content.blank, "Steers: S1 S01 S2 S3", 1),
       (Content.blank, "Steers: S1 S2 S3 S4", 1),
       (Content.blank, "Steers: S1 S2 S3; Cows: S1", 1),
       (Content.unreadable, "Steers: S1 S2 S3", 1),
