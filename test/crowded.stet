@@ -8,6 +8,7 @@ import /src/rescue
 import /src/roll { Roll }
 import /src/roll_call
 import /src/sheets
+import /src/tags
 
 // Each shape takes under a second, unless some work grows much faster than the dump.
 const time_limit = 6s
@@ -79,7 +80,26 @@ fn time_roll_call(fitting: Int) {
   if taken > time_limit { fail error.other("a roll call took over {time_limit}") }
 }
 
+// A title lists one tag in 65,536 spellings, each of which might be an animal of its own.
+fn time_spellings() {
+  var spellings: List<Text> = [""]
+  for _ in 0..16 {
+    spellings = spellings.flat_map(start => ["{start}a", "{start}A"])
+  }
+
+  start = Clock.monotonic()
+  left = tags.unweighed(spellings, spellings[1..])
+  taken = Clock.monotonic() - start
+  Console.print("spellings: {taken}")
+  if left != spellings[..1] {
+    fail error.other("only the spelling with no row should be left")
+  }
+
+  if taken > time_limit { fail error.other("the spellings took over {time_limit}") }
+}
+
 fn main() {
+  time_spellings()
   time_roll_call(fitting: 1)
   time_roll_call(fitting: slot_count / 2)
   for shape in Shape.all {

@@ -45,6 +45,14 @@ rescue week
 call_roll week 1
 test "$(wc -l < week.called/reweigh.csv)" -eq 36
 
+# The same roll in small letters and with more zeros only changes how reweigh.csv spells them.
+retype() { sed 's/,T\([0-9]*\)-/,t0\1-00/' "$1"; }
+retype week.roll > retyped.roll
+expect_exit 1 export week.dump -o retyped --roll retyped.roll
+diff -r -x reweigh.csv -x report.txt week.called retyped
+retype week.called/reweigh.csv | cmp - retyped/reweigh.csv
+grep -q ',t00-0028' retyped/reweigh.csv
+
 # With no damage, only the page that the power failure caught is missing.
 rescue healthy --damage 0 --crossings 0
 test "$(grep -c ', complete$' out)" -eq 6
