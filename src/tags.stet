@@ -1,4 +1,5 @@
 // Compares tags whose spellings may differ, and finds the listed animals that have no row.
+part proofs/tags
 
 // What's left of a tag without the differences that are forgiven. It's only for comparing, and
 // isn't text, so that it can't be shown in place of a spelling.
@@ -30,6 +31,8 @@ spec fn small(byte: u8) -> u8 {
 
 // The first `count` bytes in small letters, and without their padding.
 spec fn plain_form(tag: [u8], count: Int) -> [u8] {
+  claim result.size <= max(count, 0)
+
   if count <= 0 or count > tag.size { return [] }
   plain_form(tag, count - 1) + if is_padding(tag, count - 1) { [] } else { [small(tag[count - 1])] }
 }
@@ -92,6 +95,8 @@ fn Leeway.counts(self, tags: [Text]) -> Map<TagKey, Int> {
   counts
 }
 
+fn times(counts: Map<TagKey, Int>, key: [u8]) -> Int { counts.get(key) else 0 }
+
 // Takes the tags of a title's lines and of its rows, and returns each listed spelling that has no
 // weighing, in the roll's order. If 7 and 007 are both listed they may be two animals, so neither
 // is given a row that could be the other's.
@@ -102,11 +107,27 @@ pub fn unweighed(listed: [Text], weighed: [Text]) -> List<Text> {
 
   own_lines = Leeway.nothing.counts(listed)
   var left = Set.of(listed).keys()
-  for leeway in Leeway.all {
+  for at, leeway in Leeway.all {
+    invariant every tag: Text {
+      left.has(tag)
+        == (listed.has(tag) and every tried in 0..at {
+          not outnumbers_others(listed, weighed, tag, Leeway.all[tried])
+        })
+    }
+
     (lines, rows) = (leeway.counts(listed), leeway.counts(weighed))
+    prove every tag in left {
+      (times(rows, form(tag, leeway))
+          > times(lines, form(tag, leeway)) - times(own_lines, tag.bytes))
+        == outnumbers_others(listed, weighed, tag, leeway)
+    } by {
+      own_and_other_lines(listed, leeway, tag)
+    }
+
     left.retain(tag => {
       key = leeway.key(tag)
-      (rows.get(key) else 0) <= lines[key] - own_lines[tag.bytes]
+      other_lines = times(lines, key) - times(own_lines, tag.bytes)
+      times(rows, key) <= other_lines
     })
   }
 

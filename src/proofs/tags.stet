@@ -1,0 +1,57 @@
+// What the rule for who has a weighing rules out.
+part of tags
+
+// Unless its title also lists it in another spelling, an animal is sent back just if no row
+// matches.
+pub proof fn typing_sends_nobody_back(listed: [Text], weighed: [Text], tag: Text) {
+  require every line in listed { line == tag or plain(line) != plain(tag) }
+  claim has_weighing(listed, weighed, tag) == any row in weighed { plain(row) == plain(tag) }
+
+  prove every other: Text {
+    if form(other, :capitals) == form(tag, :capitals) { plain(other) == plain(tag) }
+  } by {
+    if form(other, :capitals) == form(tag, :capitals) {
+      capitals_never_count(other.bytes, tag.bytes, tag.size)
+    }
+  }
+}
+
+// If the roll lists each crossing as the scale spelled it, an animal has a weighing just if a row
+// is its own, whatever other animals have tags that match.
+pub proof fn no_row_answers_for_another(listed: [Text], weighed: [Text], tag: Text) {
+  require every spelling: Text { weighed.count_of(spelling) <= listed.count_of(spelling) }
+  claim has_weighing(listed, weighed, tag) == weighed.has(tag)
+
+  prove every leeway in Leeway.all {
+    weighed.has(tag) or not outnumbers_others(listed, weighed, tag, leeway)
+  } by {
+    if not weighed.has(tag) { others_are_covered(listed, weighed, tag, leeway) }
+  }
+}
+
+proof fn own_and_other_lines(listed: [Text], leeway: Leeway, tag: Text) {
+  claim listed.count(line => form(line, leeway) == form(tag, leeway))
+    == listed.count(line => form(line, :nothing) == tag.bytes)
+      + listed.count(line => line != tag and form(line, leeway) == form(tag, leeway))
+
+  if listed.size > 0 { own_and_other_lines(listed[..listed.size - 1], leeway, tag) }
+}
+
+proof fn capitals_never_count(one: [u8], other: [u8], count: Int) {
+  require one.map(small) == other.map(small), 0 <= count <= one.size
+  claim plain_form(one, count) == plain_form(other, count)
+  claim only_zeros_before(one, count) == only_zeros_before(other, count)
+
+  if count > 0 { capitals_never_count(one, other, count - 1) }
+}
+
+// Each row is paired off with a line that has its spelling.
+proof fn others_are_covered(listed: [Text], weighed: [Text], tag: Text, leeway: Leeway) {
+  require every spelling: Text { weighed.count_of(spelling) <= listed.count_of(spelling) }
+  require not weighed.has(tag)
+  claim not outnumbers_others(listed, weighed, tag, leeway)
+
+  if weighed.last() is some(row) and listed.find(row) is some(at) {
+    others_are_covered(listed[..at] + listed[at + 1..], weighed[..weighed.size - 1], tag, leeway)
+  }
+}
