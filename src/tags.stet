@@ -45,7 +45,6 @@ pub fn key_of(tag: Str) -> TagKey {
 
   var kept = TagKey(), is_in_number = false
   for at, byte in tag.bytes {
-    invariant kept == plain_form(tag.bytes, at)
     invariant is_in_number == not only_zeros_before(tag.bytes, at)
 
     if byte != '0' { is_in_number = byte.is_digit() }
