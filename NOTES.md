@@ -1,7 +1,7 @@
 # Notes
 
 ## Open questions
-- **If one title lists tags that match each other, such as 7 and 007, are they one animal or two?** We can't tell, so each spelling counts as an animal. Letting one row answer for both could give an animal another's weighing and keep it out of reweigh.csv, against rules 9 and 10. So there, and only there, a matching row isn't always enough: a spelling is sent back unless a row has that very spelling, or there are more matching rows than the other spellings have crossings, with only capitals forgiven or with zeros too. That can send back an animal which crossed twice, was typed in two ways and lost a weighing.
+- **If one title lists tags that match each other, such as 7 and 007, are they one animal or two?** We can't tell, so each spelling counts as an animal. Letting one row answer for both could give an animal another's weighing and keep it out of reweigh.csv, against rules 9 and 10. So there, and only there, a matching row isn't always enough: a spelling is sent back if each such row could be another's (README.md has the rule). That can send back an animal which crossed twice, was typed in two ways and lost a weighing.
 
 ## Rules that must always hold
 1. A weight is never paired with an animal across a page join that the evidence leaves ambiguous.
