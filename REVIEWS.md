@@ -45,3 +45,31 @@ These follow README.md or NOTES.md, but could hurt. I ran each one.
 ### Claims that say less than they seem to
 - Placing trusts a fragment's reason to tell whether it was cut off by a record that didn't fit. No claim fixes that reason.
 - The claims of `roll_call.call` would allow a clashing fragment's rows in a title's weighings. What rules that out is its loop's invariant and the claim of `placed_batches`, so keep those.
+
+## 2027-01-07, of commit 3a1ef80
+A second review of the same code, which looks where the first didn't. I found one small bug, a wrong line number in a message. I found no wrong weight within README.md's limits, and didn't try the first review's two bugs again.
+
+### What I tried
+All of it ran through the built program.
+- 2,000 samples of 1 to 200 sessions, with up to 100% damage and 500 crossings. About 890 were short, by `--drop-page` or by up to three losses of 1 to 32,768 bytes anywhere. My own model of README.md agreed with each line of fragments.csv and erased.csv, with the report's page counts, chains, reasons and "may follow" lines, and with the exit code. Each row of a roll sheet was in the key, and each listed animal had one row or was in reweigh.csv.
+- About 80 command lines: `sample` at the ends of its ranges, one path spelled in two ways, `..` after a link, and odd names. Nothing was overwritten, and no refused sample left a file.
+- Exports that were stopped by a signal or by a limit on a file's size. None left a report.txt.
+- About 30 more rolls with stray quotes, mixed line endings and Unicode spaces, and reweigh.csv given back as a roll.
+- A full memory of fragments with large rolls under one title: a million lines (2.9 s, the slowest), a million padded rows, 16,384 columns, a cell of 4 MB, and 3,000 spellings of one tag.
+
+### Bugs
+**1. A quote that's left open is blamed on a later, good line, if that line has a quoted cell.**
+- The input: `printf 'session,tag\nSteers,"S1\nSteers,S2\nSteers,S3\n"Cows, dry",C1\n'`, as the roll for any dump.
+- The right answer: "line 2". NOTES.md says that a line with a quote which is never closed is refused by its number, and that's what happens if the last line is `Cows,C1`.
+- What it did: "line 5 of the roll: there's text after a cell's closing quote". Nothing is wrong with line 5, and the roll is read once line 2 is mended. The exit code is 2 either way.
+
+### For the owner to decide
+No rule clearly forbids these, but they could hurt. I ran each one.
+1. **A session with no tag field can give its weights to cattle.** Hay has the fields bale and weight, for bales 1 to 20, and its first page is unreadable. All of Steers, with the tags 001 to 020, is unreadable too. The roll lists just the steers. It says "Steers: 7 of 20, from fragment 1", so 014 to 020 get the bales' weights and don't go back. README.md would call this roll partial, but it lists every animal, and a roll that lists Hay is refused whenever Hay is recovered.
+2. **A short dump that repeats a page can give weighings twice.** A session has 20 animals that each crossed twice, and the roll says so. With its second page repeated, and the dump's end lost, the roll sheet has 52 rows for 38 weighings. That's against the words of NOTES.md's rule 11, but README.md only speaks of a short dump losing bytes. The exit code is 1.
+3. **A definition that runs onto the second page loses the whole session, with no damage.** A title and eight ordinary fields took 131 bytes. The report says "the session's fields can't be read", though fragments.csv shows them all. It counts them as a weighing, so the fragment fits nothing on the roll and every animal goes back. README.md says that the scale writes no record so long, but also that one "is still read".
+4. **Given `--roll` twice, it drops the first roll without a word.** If the first lists a session that never reached the memory, and the second has all the rest, the exit code is 0.
+5. **Two stray quotes make one tag of the lines between them.** The lines `Steers,"S1`, `Steers,S2` and `Steers,S3"` are valid CSV, and count as one animal to weigh again. No scale's tag can have a line break.
+6. **A no-break space isn't trimmed from a roll.** With one after S1, the report says "weigh again: S1" and "not on the roll: S1", which look the same.
+7. **reweigh.csv doesn't always read back as it was meant.** Given as a roll, its tags `'B` and ` C` become `B` and `C`. It also has no byte-order mark, which Stet's CSV library says that Excel needs for a title such as Kühe. I tried no spreadsheet.
+8. **An export that's killed can leave a hidden file.** After SIGTERM and `rm rescued/*`, the folder looks empty, but the next export is refused with "the folder isn't empty".
