@@ -620,6 +620,56 @@ test "a roll that only differs in its capitals and zeros can give exit code 0" w
   })
 }
 
+// Writes a dump that ends after one page, which has these records of text and isn't a first page.
+fn write_lone_page(rows: [List<record.Label>]) {
+  records = rows.map(row => record.encode(row.map(cell => record.Value.label(cell))))
+  header = page.Header { generation: 42, counter: 8, link: 105, is_last: true }
+  write_file("dump", page.encode(header, page.Body { records }))
+}
+
+fn write_calves() {
+  write_lone_page([["C11", "D11", "227.4"], ["C12 ", "D12", "228.4"]])
+}
+
+test "a stray space in a calf's tag doesn't give the cows their calves' weights" with scenarios {
+  with_tool(() => {
+    write_calves()
+    write_file("roll", roll_file("Weaning: C11 C12; Cows: D11 D12"))
+    expect_roll_call("""
+
+      Roll: 0 of 4 weighed
+      1. Weaning: 0 of 2
+         weigh again: C11, C12
+      2. Cows: 0 of 2
+         weigh again: D11, D12
+      Fragment 1 isn't placed: it fits in more than one way (Cows, Weaning).
+
+      """)
+  })
+}
+
+test "a tag with a stray space answers the roll, and keeps the space in its sheet" with scenarios {
+  with_tool(() => {
+    write_calves()
+    write_file("roll", roll_file("Weaning: C11 c012"))
+    expect_roll_call("\nRoll: 2 of 2 weighed\n1. Weaning: 2 of 2, from fragment 1\n")
+    rows = cells_of(read_file("out/roll-01-weaning.csv") else panic("no sheet"))
+    expect rows[1..].map(row => row[1]) == ["C11", "C12 "]
+  })
+}
+
+test "a session whose title has a stray space can be named" with scenarios {
+  with_tool(() => {
+    write_file("dump", dump_of(in_order([first_page("Steers ", ["S1", "S2"], is_last: true)])))
+    write_file("roll", "session,tag\nSteers,S1\n' Steers,' S2\n")
+    plain = run_command("scan dump").stdout
+    expect plain.contains("1. Steers : 2 weighings")
+    expect run_command("scan dump --roll roll") == CommandResult {
+      stdout: plain + "\nRoll: 2 of 2 weighed\n1. Steers: 2 of 2, from session 1\n",
+    }
+  })
+}
+
 test "a title still has to match exactly" with scenarios {
   with_tool(() => {
     make_dump_of_three()
