@@ -6,6 +6,7 @@ import ./placing { Outcome, Way }
 import ./record { Definition, Field, Label, Value }
 import ./rescue
 import ./roll { Roll }
+import ./roll_call { RollCall }
 
 // Each session and each fragment is one page. A session's fields are all text.
 data Session { title: Label, names: List<Label>, rows: List<List<Label>>, is_closed: Bool }
@@ -129,12 +130,11 @@ fn World.outcome(self, at: Size) -> Outcome {
   :placed(Way { title, position })
 }
 
-fn World.really_placed(self) -> List<Outcome> {
+fn World.really_called(self) -> RollCall {
   pages = @sessions.map(session => session.page()) + @fragments.map(fragment => fragment.page())
   dump = memory_of(in_order(pages))
-  rescued = rescue.rescue(dump)
   book = Roll.read("session,tag\n" + @lines.map(((title, tag)) => "{title},{tag}\n").join(""))
-  placing.place(dump, rescued, book, placing.find_hosts(rescued, book))
+  roll_call.call(dump, rescue.rescue(dump), book)
 }
 
 test "each fragment has the model's outcome" {
@@ -144,7 +144,7 @@ test "each fragment has the model's outcome" {
     var rng = random.new(seed)
     world = any_world(edit rng)
     due = List.filled_by(world.fragments.size, at => world.outcome(at))
-    expect (seed, world.really_placed()) == (seed, due)
+    expect (seed, world.really_called().outcomes) == (seed, due)
     for outcome in due { seen.push_unique(outcome) }
   }
 
@@ -152,4 +152,60 @@ test "each fragment has the model's outcome" {
   expect seen.has(:untried) and seen.has(:fits_nothing) and seen.has(:clashes)
   expect seen.has(:fits_many(["B"])) and seen.has(:fits_many(["A", "B", "C"]))
   expect seen.has(:placed(Way { title: "B", position: 1 }))
+}
+
+fn spaced(edit rng: Rng, label: Label) -> Label {
+  before = " ".repeat(rng.below(3))
+  "{before}{label}{" ".repeat(rng.below(3))}"
+}
+
+// A roll's cell can also have spaces after its leading apostrophe, and inside its quotes.
+fn spaced_cell(edit rng: Rng, label: Label) -> Label {
+  var cell = spaced(edit rng, label)
+  if rng.below(2) == 0 { cell = spaced(edit rng, "'{cell}") }
+  if rng.below(2) == 0 { cell = spaced(edit rng, "\"{cell}\"") }
+  cell
+}
+
+fn add_spaces(edit rng: Rng, edit rows: List<List<Label>>) {
+  for edit row in rows {
+    for edit cell in row { cell = spaced(edit rng, cell) }
+  }
+}
+
+fn World.add_spaces(edit self, edit rng: Rng) {
+  for edit session in @sessions {
+    session.title = spaced(edit rng, session.title)
+    add_spaces(edit rng, edit session.rows)
+  }
+
+  for edit fragment in @fragments { add_spaces(edit rng, edit fragment.rows) }
+  for edit line in @lines {
+    line.0 = spaced_cell(edit rng, line.0)
+    line.1 = spaced_cell(edit rng, line.1)
+  }
+}
+
+// Whose weighings each title has and who goes back, or else why the roll is refused.
+fn World.answer(self) -> List<Text> {
+  called = @really_called() catch placing.Mismatch(mismatch) { return ["{mismatch}"] }
+  called.tallies.map(tally => {
+    rows = tally.batches.flat_map(batch => batch.rows.map(row => row.map(value => value.cell())))
+    weighings = rows.map(row => row.map(cell => cell.trim()).join(" "))
+    strangers = Set.of(tally.not_listed.map(tag => "{tag.trim()}")).keys()
+    "{tally.title}: {tally.weighed_count} {weighings} {tally.weigh_again} {strangers}"
+  }) + ["{called.unlisted_sessions.size} unlisted"]
+}
+
+test "spaces around titles and tags never change who has a weighing or who goes back" {
+  set_time_limit(120s)
+  for seed in 1..=250 {
+    var rng = random.new(seed), world = any_world(edit rng)
+
+    // Now and then, two sessions share a title.
+    if rng.below(8) == 0 { world.sessions.push(any_session(edit rng, "B")) }
+    due = world.answer()
+    world.add_spaces(edit rng)
+    expect (seed, world.answer()) == (seed, due)
+  }
 }

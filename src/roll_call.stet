@@ -52,7 +52,7 @@ spec fn belongs(
 ) -> Bool {
   match batch.source {
     :session(number) => rescued.sessions.get(number - 1) is some(session)
-      and session.definition.title == title
+      and session.definition.title.trim() == title
       and record.is_first_tag_field(session.definition, batch.tag_position)
       and batch.rows == placing.values_of(session)
     :fragment(number) => fragments.get(number - 1) is some(fragment)
@@ -63,10 +63,10 @@ spec fn belongs(
   }
 }
 
-// The tag of each row, as the scale spells it.
+// The tag of each row, as the scale spells it, but without the spaces at its ends.
 spec fn row_tags(batches: [Batch]) -> [Text] {
   batches.flat_map(
-    batch => batch.rows.map(values => values.get(batch.tag_position)?.cell() else "")
+    batch => batch.rows.map(values => "{(values.get(batch.tag_position)?.cell() else "").trim()}")
   )
 }
 
@@ -81,7 +81,7 @@ spec fn answers_for_all(tally: Tally, listed: Crossings) -> Bool {
 spec fn has_all_sources(rescued: Rescue, outcomes: [Outcome], tally: Tally) -> Bool {
   has_all_fragments(outcomes, tally.title, tally.batches)
     and every at, session in rescued.sessions {
-      if session.definition.title == tally.title {
+      if session.definition.title.trim() == tally.title {
         tally.definition == session.definition and tally.batches.first()?.source == :session(at + 1)
       }
     }

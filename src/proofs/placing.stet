@@ -1,10 +1,11 @@
-// The rules for placing a fragment, in terms of rows and sessions, and what they rule out.
+// The rules for placing a fragment, in terms of rows and sessions, and what they rule out. They
+// only see a title or a tag from the scale without the spaces at its ends.
 part of placing
 
 // At that position, one of the rows has a tag with this key.
 spec fn has_key(rows: [List<Value>], position: Int, key: TagKey) -> Bool {
   any values in rows {
-    values.get(position) is some(value) and plain(value.cell()) == key
+    values.get(position) is some(value) and plain(value.cell().trim()) == key
   }
 }
 
@@ -14,7 +15,7 @@ spec fn times_listed(listed: Crossings, key: [u8]) -> Int {
 
 spec fn are_listed(listed: Crossings, rows: [List<Value>], position: Int) -> Bool {
   every values in rows {
-    values.get(position) is some(value) and times_listed(listed, plain(value.cell())) > 0
+    values.get(position) is some(value) and times_listed(listed, plain(value.cell().trim())) > 0
   }
 }
 
@@ -63,7 +64,7 @@ pub spec fn could_be_from(
   roll.titles.get(way.title) is some(listed)
     and are_listed(listed, rows, way.position)
     and every session in rescued.sessions {
-      if session.definition.title == way.title {
+      if session.definition.title.trim() == way.title {
         could_continue(memory, session, rows, has_first_page)
           and record.is_first_tag_field(session.definition, way.position)
           and not share_a_crossing(roll, rows, way, values_of(session), way)
@@ -84,7 +85,7 @@ pub spec fn is_only_way(
     could_be_from(memory, rescued, roll, rows, has_first_page, other) == (other == way)
   })
     and every session in rescued.sessions {
-      roll.titles.has(session.definition.title)
+      roll.titles.has(session.definition.title.trim())
         or not could_continue(memory, session, rows, has_first_page)
     }
 }
@@ -156,7 +157,7 @@ pub spec fn follows_rules(
 
 pub spec fn is_host(rescued: Rescue, title: Text, host: Host) -> Bool {
   rescued.sessions.get(host.at) is some(session)
-    and session.definition.title == title
+    and session.definition.title.trim() == title
     and record.is_first_tag_field(session.definition, host.tag_position)
     and every key: TagKey {
       host.keys.has(key) == has_key(values_of(session), host.tag_position, key)
@@ -166,18 +167,20 @@ pub spec fn is_host(rescued: Rescue, title: Text, host: Host) -> Bool {
 pub spec fn are_hosts(rescued: Rescue, roll: Roll, hosts: Map<Text, Host>) -> Bool {
   (every title, host in hosts { is_host(rescued, title, host) })
     and every at, session in rescued.sessions {
-      if roll.titles.has(session.definition.title) { hosts.get(session.definition.title)?.at == at }
+      if roll.titles.has(session.definition.title.trim()) {
+        hosts.get(session.definition.title.trim())?.at == at
+      }
     }
 }
 
 spec fn times_weighed(rows: [List<Value>], position: Int, key: TagKey) -> Int {
-  rows.count(values => values.get(position) is some(value) and plain(value.cell()) == key)
+  rows.count(values => values.get(position) is some(value) and plain(value.cell().trim()) == key)
 }
 
 // Suppose that a fragment was really weighed under `truth`, so that it's a later part of any
 // recovered session with that title, and that the roll lists each of their crossings, with any
-// capitals and zeros. Then it's never placed under another title, nor read with another value as
-// its tag.
+// capitals and zeros and without the scale's spaces. Then it's never placed under another title,
+// nor read with another value as its tag.
 pub proof fn true_roll_never_misleads(
   memory: Memory,
   rescued: Rescue,
@@ -193,7 +196,7 @@ pub proof fn true_roll_never_misleads(
   }
 
   require every session in rescued.sessions {
-    if session.definition.title == truth.title {
+    if session.definition.title.trim() == truth.title {
       could_continue(memory, session, rows, starts_session(memory, fragment))
         and record.is_first_tag_field(session.definition, truth.position)
         and every key: TagKey {
