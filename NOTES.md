@@ -17,6 +17,7 @@
 11. No weighing is in the roll sheets twice.
 12. An animal whose weight was recovered isn't sent back to the scale just for how the roll has its capitals or zeros, unless rule 9 or 10 needs that (see the open question).
 13. No sheet changes the spelling of a tag from the scale, apart from the usual ' marks.
+14. Spaces around a title or tag never change who has a weighing or who goes back on the scale.
 
 ## Other rules
 - The memory has the invented layout in README.md: 1,024 pages in four banks, where a back-link gives a position in a bank, and only the lost directory knew which bank.
@@ -42,7 +43,7 @@
 - A line of the roll that has only commas is empty, and empty cells at a line's end don't count. So `Steers,S1,` is read, and `Steers,,S1` is refused.
 - A tag that the scale stored as a number is matched as the sheets show it, so the number 7 matches 007, and 7.0 doesn't match 7.
 - For a clash, a tag is listed as many times as its title has lines that match it, however they're spelled.
-- "not on the roll" gives each of the scale's spellings once, even those that match each other.
+- "not on the roll" gives each of the scale's spellings once, even those that match each other or only differ in their spaces. So does a list of the sessions off the roll that a fragment fits.
 - A session is closed if its last recovered page has the scale's closing mark, even if it has lost records.
 - A listed session that was recovered is named as a source, even if it has no rows.
 - Only the ASCII letters and digits of a title go into a file's name, and only from its first 127 bytes, which is the most that a session's title can have.

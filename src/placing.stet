@@ -1,7 +1,7 @@
 // Decides, from the roll, which session each current fragment belongs to.
 //
 // A fragment is only placed if no other session could have it, on the roll or not. Placing joins no
-// pages, so only whole records count.
+// pages, so only whole records count. Spaces at either end of a title or a tag count for nothing.
 part proofs/placing
 
 import ./findings { Record }
@@ -48,7 +48,7 @@ pub fn find_hosts(rescued: Rescue, roll: Roll) -> Map<Text, Host> {
 
   var hosts = Map<Text, Host>()
   for at, session in rescued.sessions {
-    title = session.definition.title
+    title = session.definition.title.trim()
     if not roll.titles.has(title) { continue }
     if hosts.has(title) { fail Mismatch.shared_title(title) }
     tag_position = session.definition.tag_position() else fail Mismatch.no_tag_field(title)
@@ -134,7 +134,7 @@ fn piece_of(memory: Memory, fragment: Fragment) -> Piece {
 fn keys_at(rows: [List<Value>], position: Size) -> Set<TagKey> {
   claim every key: TagKey { result.has(key) == has_key(rows, position, key) }
 
-  Set.of(rows.map(values => key_of(values[position].cell())))
+  Set.of(rows.map(values => key_of(values[position].cell().trim())))
 }
 
 // The outcome for a fragment, unless another clashes with it.
@@ -160,7 +160,7 @@ fn fit(
   prove ways.size < 2 or (ways[0] != ways[1] and ways.has(ways[0]) and ways.has(ways[1]))
   unlisted = rescued.sessions.filter_map(session => {
     title = session.definition.title
-    if not roll.titles.has(title) and may_continue(memory, session, piece) {
+    if not roll.titles.has(title.trim()) and may_continue(memory, session, piece) {
       some("{title}")
     } else {
       none

@@ -122,6 +122,9 @@ test "halves and erased pages aren't tried" {
 test "a listed title needs one session at most, with a tag field" {
   twins = [first_page("S", ["S1"]), first_page("S", ["S2"], is_last: true)]
   expect outcomes(twins, "S: S1") fails Mismatch.shared_title("S")
+  expect outcomes([first_page("S", []), first_page("S ", [])], "S: S1") fails Mismatch.shared_title(
+    "S"
+  )
   tagless = [empty_session([Field { name: "tags", kind: :label }])]
   expect outcomes(tagless, "S: S1") fails Mismatch.no_tag_field("S")
   expect outcomes(twins[..] + tagless, "H: H1") == []

@@ -147,3 +147,23 @@ test "who goes back is spelled as on the roll, and who isn't on it as on the sca
 
     """
 }
+
+test "what's spelled as on the scale keeps its spaces" {
+  pages = [
+    first_page("S ", ["007 ", "X1 ", "X1"], is_last: true),
+    first_page(" H", []),
+    loose_tags(["L1 "]),
+  ]
+  expect roll_part(pages, roll_of("S: 7 007; Lost: L1")) == """
+
+    Roll: 1 of 3 weighed
+    1. S: 1 of 2, from session 2
+       weigh again: 7
+       not on the roll: X1 , X1
+    2. Lost: 0 of 1
+       weigh again: L1
+    Session 1 isn't on the roll.
+    Fragment 1 isn't placed: it fits in more than one way ( H, Lost).
+
+    """
+}

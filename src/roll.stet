@@ -2,7 +2,7 @@
 import csv
 import ./tags { TagKey, key_of }
 
-// A title's lines. `tags` has each one's tag, as the roll spells it.
+// A title's lines. `tags` has each one's tag, as the roll spells it, with no spaces at its ends.
 pub type Crossings { pub readonly tags: List<Text> = [], counts: Map<TagKey, Int> = Map() }
   claim every key: TagKey {
     (@counts.get(key) else 0) == @tags.count(tag => tags.plain(tag) == key)
@@ -43,7 +43,8 @@ pub fn Roll.read(file: [u8]) -> Roll {
       fail BadLine { line: input.line, why: "expected a session's title and a tag" }
     }
 
-    titles.get_or_insert(cells[0], Crossings {}).add(cells[1])
+    // There may be more spaces after a leading apostrophe.
+    titles.get_or_insert(cells[0].trim(), Crossings {}).add(cells[1].trim())
   }
 
   Roll { titles }

@@ -21,9 +21,9 @@ test "a roll is read however a spreadsheet saves it" {
   expect listing(file) == [`Cows, dry: C"1 x1`, "Kühe: K1 x1"]
 }
 
-test "a cell loses its surrounding spaces, and then one apostrophe" {
+test "a cell loses one leading apostrophe, and its spaces before and after that" {
   expect listing(" session ,'tag\n S , '007 \n'S,''A\nS,' B\n \"S\" , \" C \"\nS,D'\nS,5\" E")
-    == [`S: 007 x1, 'A x1,  B x1, C x1, D' x1, 5" E x1`]
+    == [`S: 007 x1, 'A x1, B x1, C x1, D' x1, 5" E x1`]
 }
 
 expect listing("session,tag") == []

@@ -65,9 +65,10 @@ spec fn belongs(
 
 // The tag of each row, as the scale spells it, but without the spaces at its ends.
 spec fn row_tags(batches: [Batch]) -> [Text] {
-  batches.flat_map(
-    batch => batch.rows.map(values => "{(values.get(batch.tag_position)?.cell() else "").trim()}")
+  cells = batches.flat_map(
+    batch => batch.rows.map(values => values.get(batch.tag_position)?.cell() else "")
   )
+  cells.map(cell => Text(cell.trim()))
 }
 
 // Each listed animal has a row or is to be weighed again, and never both.
@@ -166,7 +167,7 @@ pub fn call(memory: Memory, rescued: Rescue, roll: Roll) -> RollCall {
   }
 
   for at, session in rescued.sessions {
-    if not roll.titles.has(session.definition.title) { unlisted_sessions.push(at + 1) }
+    if not roll.titles.has(session.definition.title.trim()) { unlisted_sessions.push(at + 1) }
   }
 
   RollCall { tallies, unlisted_sessions, outcomes }
@@ -221,13 +222,13 @@ fn tally_of(
     and result.batches == old batches
 
   weighed = batches.flat_map(batch => batch.rows.map(values => values[batch.tag_position].cell()))
-  weigh_again = tags.unweighed(listed.tags, weighed)
+  weigh_again = tags.unweighed(listed.tags, weighed.map(tag => Text(tag.trim())))
   Tally {
     title,
     definition,
     batches,
     weighed_count: Set.of(listed.tags).size - weigh_again.size,
     weigh_again,
-    not_listed: Set.of(weighed).keys().filter(tag => listed.times(key_of(tag)) == 0),
+    not_listed: Set.of(weighed).keys().filter(tag => listed.times(key_of(tag.trim())) == 0),
   }
 }

@@ -1,4 +1,5 @@
-// Compares tags whose spellings may differ, and finds the listed animals that have no row.
+// Compares tags whose spellings may differ, and finds the listed animals that have no row. A tag
+// has lost the spaces at its ends before it gets here.
 part proofs/tags
 
 // What's left of a tag without the differences that are forgiven. It's only for comparing, and
