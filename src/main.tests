@@ -670,6 +670,46 @@ test "a session whose title has a stray space can be named" with scenarios {
   })
 }
 
+test "a fragment with a misfit record doesn't give Monday's weights as Friday's" with scenarios {
+  with_tool(() => {
+    records = [record.encode([:label("A3"), :whole(403)]), weighing("A4", 4040)]
+    header = page.Header { generation: 2, counter: 2, link: 1, is_last: true }
+    last = helpers.intact(header, page.Body { records })
+    write_file("dump", dump_of([
+      (0, first_page("Mon", ["A1"])),
+      (1, :unreadable),
+      (2, last),
+      (9, :unreadable),
+    ]))
+    write_file("roll", roll_file("Mon: A1 A2 A3 A4; Fri: A1 A2 A3 A4"))
+    expect_roll_call("""
+
+      Roll: 1 of 8 weighed
+      1. Mon: 1 of 4, from session 1
+         weigh again: A2, A3, A4
+      2. Fri: 0 of 4
+         weigh again: A1, A2, A3, A4
+      Fragment 1 isn't placed: it fits nothing on the roll.
+
+      """)
+  })
+}
+
+test "a fragment with a misfit that has an extra value fits nothing either" with scenarios {
+  with_tool(() => {
+    write_lone_page([["A3", "428.6", "North"], ["A4", "429.6"]])
+    write_file("roll", roll_file("Fri: A3 A4"))
+    expect_roll_call("""
+
+      Roll: 0 of 2 weighed
+      1. Fri: 0 of 2
+         weigh again: A3, A4
+      Fragment 1 isn't placed: it fits nothing on the roll.
+
+      """)
+  })
+}
+
 test "a title still has to match exactly" with scenarios {
   with_tool(() => {
     make_dump_of_three()
