@@ -101,6 +101,29 @@ test "a fragment with a malformed record, or one that was cut off, fits nothing"
   expect outcomes([opening("S", "S1", "S2"), misfit], "S: S1 S2 S3; Lost: S3") == [:fits_nothing]
 }
 
+// Each way to follow a tag with up to two values.
+fn tails() -> List<List<Value>> {
+  values: List<Value> = [:label("9"), :whole(9), :tenths(9)]
+  var all: List<List<Value>> = [[]]
+  for first in values {
+    all.push([first])
+    for second in values { all.push([first, second]) }
+  }
+
+  all
+}
+
+test "a fragment is only placed if all its records have the same kinds of value" {
+  (usual, odd) = (each(tails()), each(tails()))
+  odd_at = each(0..3)
+  records = List.filled_by(3, at => {
+    record.encode([Value.label("S{at}")] + if at == odd_at { odd } else { usual })
+  })
+
+  due: Outcome = if odd == usual { placed("Lost") } else { :fits_nothing }
+  expect outcomes([loose_page(records)], "Lost: S0 S1 S2") == [due]
+}
+
 test "two fragments that clash are both left out, and the others stay" {
   pages = [loose_tags(["S1", "S2"]), loose_tags(["S3"]), loose_tags(["S2", "S4"])]
   expect outcomes(pages, "S: S1 S2 S3 S4") == [:clashes, placed("S"), :clashes]

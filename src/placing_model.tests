@@ -85,6 +85,9 @@ fn World.lists(self, title: Label, fragment: Fragment, position: Size) -> Bool {
 fn World.ways(self, fragment: Fragment) -> List<(Label, Size?)> {
   var ways = List<(Label, Size?)>()
   if fragment.is_malformed { return ways }
+
+  // All the values are text, so records only disagree in how many they have.
+  if Set.of(fragment.rows.map(row => row.size)).size > 1 { return ways }
   for title in titles {
     is_listed = @lines.any(line => line.0 == title)
     session = @sessions.first_where(session => session.title == title) else {

@@ -34,9 +34,22 @@ pub spec fn starts_session(memory: Memory, fragment: Fragment) -> Bool {
     and header.link is none
 }
 
-// It has whole records, none of which is malformed, and it wasn't cut off for one that didn't fit.
+// Any two of the rows have the same kinds of value, as many and in the same order.
+spec fn agree_in_kinds(rows: [List<Value>]) -> Bool {
+  every one in rows {
+    every other in rows {
+      one.size == other.size and every at, value in one { value.kind() == other[at].kind() }
+    }
+  }
+}
+
+// It has whole records, which agree in their kinds and of which none is malformed, and it wasn't
+// cut off for one that didn't fit.
 pub spec fn is_usable(fragment: Fragment, rows: [List<Value>]) -> Bool {
-  rows.size > 0 and are_rows_of(fragment, rows) and fragment.reason is not :wrong_fields
+  rows.size > 0
+    and are_rows_of(fragment, rows)
+    and agree_in_kinds(rows)
+    and fragment.reason is not :wrong_fields
 }
 
 // As far as the dump shows, the fragment could be a later part of the session.
