@@ -18,6 +18,7 @@
 12. An animal whose weight was recovered isn't sent back to the scale just for how the roll has its capitals or zeros, unless rule 9 or 10 needs that (see the open question).
 13. No sheet changes the spelling of a tag from the scale, apart from the usual ' marks.
 14. Spaces around a title or tag never change who has a weighing or who goes back on the scale.
+15. A fragment whose records disagree in their kinds of value is never placed.
 
 ## Other rules
 - The memory has the invented layout in README.md: 1,024 pages in four banks, where a back-link gives a position in a bank, and only the lost directory knew which bank.

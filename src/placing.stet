@@ -33,7 +33,7 @@ type Piece {
   rows: List<List<Value>>,
   columns: List<Set<TagKey>>,
   is_empty: Bool,
-  is_spoiled: Bool,  // It has a malformed record, or was cut off because a record didn't fit.
+  is_spoiled: Bool,  // A record is malformed, or unlike the others, or didn't fit its session.
   has_first_page: Bool,
 }
   claim @is_empty or @is_spoiled or any values in @rows { values.size == @columns.size }
@@ -126,9 +126,17 @@ fn piece_of(memory: Memory, fragment: Fragment) -> Piece {
     rows,
     columns: List.filled_by(width, position => keys_at(rows, position)),
     is_empty: record_count == 0,
-    is_spoiled: rows.size < record_count or fragment.reason is :wrong_fields,
+    is_spoiled: rows.size < record_count or not are_alike(rows) or fragment.reason is :wrong_fields,
     has_first_page: memory.header(fragment.pages[0]) is some(first) and first.link is none,
   }
+}
+
+// If they aren't, one of them doesn't fit its own session's fields, so the fields can't be trusted
+// to rule that session out.
+fn are_alike(rows: [List<Value>]) -> Bool {
+  claim result == agree_in_kinds(rows)
+
+  rows.all(values => record.kinds(values) == record.kinds(rows[0]))
 }
 
 fn keys_at(rows: [List<Value>], position: Size) -> Set<TagKey> {

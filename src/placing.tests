@@ -27,7 +27,8 @@ test "a fragment goes to the one open session that lists all its tags" {
 
 test "a recovered session takes nothing if it's closed, nor a first page, nor other fields" {
   nameless = intact(Header { generation: 2 }, Body { records: [weighing("S2", 1)] })
-  other_fields = loose_page([weighing("S2", 1), record.encode([:label("S3"), :whole(1)])])
+  other_fields =
+    loose_page([record.encode([:label("S2"), :whole(1)]), record.encode([:label("S3"), :whole(1)])])
   pages = each(
     [first_page("S", ["S1"], is_last: true), loose_tags(["S2"])],
     [first_page("S", ["S1"]), nameless],
@@ -77,7 +78,7 @@ test "a title with no session is fitted once for each position" {
   calves = [
     loose_page([
       record.encode([:label("C1"), :label("D1"), :label("D3")]),
-      record.encode([:label("C2"), :label("D2")]),
+      record.encode([:label("C2"), :label("D2"), :label("D4")]),
     ]),
   ]
   expect outcomes(calves, "Cows: D1 D2 D3") == [placed("Cows", 1)]

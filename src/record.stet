@@ -103,6 +103,8 @@ pub fn Value.kind(self) -> Kind {
   }
 }
 
+pub fn kinds(values: [Value]) -> List<Kind> { values.map(value => value.kind()) }
+
 pub fn Value.cell(self) -> Text {
   claim result.bytes == shown(self)
 
@@ -257,5 +259,5 @@ pub fn Definition.read_row(self, bytes: [u8]) -> List<Value>? {
 pub fn Definition.accepts(self, values: [Value]) -> Bool {
   claim result == fits(values, self)
 
-  values.map(value => value.kind()) == @fields.map(field => field.kind)
+  kinds(values) == @fields.map(field => field.kind)
 }

@@ -204,21 +204,19 @@ fn roll_sheets(pages: [Content], book: Roll) -> List<(Text, List<Text>)> {
 test "each title gets a sheet, with its session's rows and then its fragments'" {
   pages = [
     loose_tags(["S4"]),
-    loose_page([
-      record.encode([:whole(5), :label("C1")]),
-      record.encode([:whole(6), :label("C2"), :tenths(7)]),
-    ]),
+    loose_page([record.encode([:whole(5), :label("C1")])]),
+    loose_page([record.encode([:whole(6), :label("C2"), :tenths(7)])]),
     closing(99, 5200, weighing("S3", 5300)),
     opening("Steers", "X1", "S2"),
   ]
   expect roll_sheets(pages, roll_of("Steers: S2 S3 S4; Cow check: C3 C2 C1; Bulls: S2")) == [
     (
       "roll-01-steers.csv",
-      ["source,tag,weight", "session 1,X1,300.0", "fragment 1,S4,400.0", "fragment 3,S3,530.0"],
+      ["source,tag,weight", "session 1,X1,300.0", "fragment 1,S4,400.0", "fragment 4,S3,530.0"],
     ),
     (
       "roll-02-cow-check.csv",
-      ["source,value 1,value 2,value 3", "fragment 2,5,C1,", "fragment 2,6,C2,0.7"],
+      ["source,value 1,value 2,value 3", "fragment 2,5,C1,", "fragment 3,6,C2,0.7"],
     ),
     ("roll-03-bulls.csv", ["source"]),
     ("reweigh.csv", ["session,tag", "Steers,S2", "Cow check,C3", "Bulls,S2"]),
