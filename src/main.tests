@@ -767,6 +767,19 @@ test "a roll that's malformed, or that can't be matched with the dump, is refuse
   })
 }
 
+test "a first roll isn't dropped for a second" with scenarios {
+  with_tool(() => {
+    make_dump_of_three()
+    write_file("cows", roll_file("Cows: D1"))
+    write_file("all", roll_file("2026-10-05 Weaning: T0-1 T0-2 T0-3"))
+    expect run_command("export dump -o out --roll cows --roll all")
+      == refusal("--roll was given twice")
+
+    // Not even the folder was made, so its name is still free.
+    expect run_command("sample -o out") == CommandResult {}
+  })
+}
+
 test "whatever fails, an export that has its report has the roll's sheets too" with scenarios {
   with_tool(() => {
     write_file("dump", dump_of(steers()))
