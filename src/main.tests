@@ -780,6 +780,27 @@ test "a first roll isn't dropped for a second" with scenarios {
   })
 }
 
+test "a command is refused just if it has more than one roll, however they're given"
+    with scenarios {
+  with_tool(() => {
+    write_file("dump", dump_of(steers()))
+    write_file("roll", roll_file("Steers: S1 S2 S3"))
+    (command, rest) = each(("scan", "dump"), ("export", "dump -o out"))
+    before = each("", "--roll roll", "--roll=missing")
+    after = each("", "--roll=roll", "--roll roll --roll ./roll")
+    line = "{command} {before} {rest} {after}"
+    result = run_command(line)
+    if line.count("--roll") > 1 {
+      expect result == refusal("--roll was given twice") and read_file("out/report.txt") is none
+    } else if line.contains("missing") {
+      expect result == refusal(`"missing": no such file or folder`)
+    } else {
+      expect result.exit_code == 0
+      expect result.stdout.contains("Roll: 3 of 3 weighed") == line.contains("--roll")
+    }
+  })
+}
+
 test "whatever fails, an export that has its report has the roll's sheets too" with scenarios {
   with_tool(() => {
     write_file("dump", dump_of(steers()))
