@@ -40,6 +40,7 @@
 - A sample has two erased weeks under its current sessions, and its last session loses its last page to the power failure, unless that's its only page.
 - A sample that's refused writes nothing, and its dump, key and roll each need a path of their own. If the key or the roll can't be saved once the dump has been, what's saved stays, nothing more is written, the message says so, and the exit code is 3.
 - A sample's roll has every animal that crossed the scale, even those whose page was never written.
+- Only `--roll` on `scan` and `export` is refused if it's repeated. Of any other repeated option, the last counts.
 - A roll is UTF-8, with or without a byte-order mark. A line that isn't, or that has a quote which is never closed, is refused as "line N". Lines are counted from 1, with the empty ones, and an empty file is refused as line 1.
 - A line of the roll that has only commas is empty, and empty cells at a line's end don't count. So `Steers,S1,` is read, and `Steers,,S1` is refused.
 - A tag that the scale stored as a number is matched as the sheets show it, so the number 7 matches 007, and 7.0 doesn't match 7.

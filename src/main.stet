@@ -271,7 +271,19 @@ fn save_export(folder: Path, all_sheets: [Sheet], summary: Str) {
 
 fn sheet_path(folder: Path, sheet: Sheet) -> Path { "{folder}/{sheet.name}" }
 
+// `cli.read` keeps the last of a repeated option. It can refuse repeats, but only of every option,
+// and for a list of rolls, --help would say that --roll can be repeated.
+fn roll_option_count() -> Int {
+  words = Env.args()
+  options = words[..words.find_where(word => word == "--") else words.size]
+  options.count(word => word == "--roll" or word.starts_with("--roll="))
+}
+
 fn run(command: Command) -> u8 {
+  if command is not :sample(_) and roll_option_count() > 1 {
+    fail Failure.refused("--roll was given twice")
+  }
+
   match command {
     :sample(options) => make_sample(options)
     :scan(dump, options) => scan(dump.path(), options.roll)

@@ -801,6 +801,14 @@ test "a command is refused just if it has more than one roll, however they're gi
   })
 }
 
+test "a dump that's called --roll isn't a second roll" with scenarios {
+  with_tool(() => {
+    write_file("--roll", dump_of(steers()))
+    write_file("roll", roll_file("Steers: S1 S2 S3"))
+    expect run_command("scan --roll roll -- --roll").exit_code == 0
+  })
+}
+
 test "whatever fails, an export that has its report has the roll's sheets too" with scenarios {
   with_tool(() => {
     write_file("dump", dump_of(steers()))
