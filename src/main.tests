@@ -767,6 +767,23 @@ test "a roll that's malformed, or that can't be matched with the dump, is refuse
   })
 }
 
+fn expect_refused_line(file: [u8], message: Str) {
+  make_dump_of_three()
+  write_file("roll", file)
+  expect run_command("scan dump --roll roll") == refusal(message)
+}
+
+test "an open quote is blamed on its own line" with scenarios {
+  with_tool(() => {
+    title = "2026-10-05 Weaning"
+    (lines, number) = each(
+      ("{title},\"T0-1\n{title},T0-2\n{title},T0-3\n\"Cows, dry\",C1\n", 2),
+      ("{title},T0-1\n{title},\"T0-2\n{title},T0-3\"\n", 3),
+    )
+    expect_refused_line("session,tag\n{lines}", "line {number} of the roll: a quote isn't closed")
+  })
+}
+
 test "a first roll isn't dropped for a second" with scenarios {
   with_tool(() => {
     make_dump_of_three()
