@@ -1,3 +1,5 @@
+import random
+
 fn listing(file: [u8]) -> List<Text> {
   Roll.read(file).titles.map((title, listed) => {
     lines = Set.of(listed.tags).map(tag => "{tag} x{listed.times(key_of(tag))}")
@@ -46,6 +48,45 @@ test "a line without two filled cells is refused by its place in the file" {
 expect Roll.read(concat(["session,tag\nS,S1\nK", [u8(0xfc)], "he,K1\n"])) fails BadLine {
   line: 3,
   ..,
+}
+
+// What a line is by itself, whatever is around it.
+type Kind = crossing | empty | malformed | open_quote
+
+fn Kind.examples(self) -> List<List<u8>> {
+  lines: List<Text> = match self {
+    :crossing => ["S,S1", `"Cows, dry",C1`, `S, "S""2" `, `S,S3"`, "Kühe,K1,"]
+    :empty => [" ", ",,", `""`]
+    :malformed => ["S", "S,S1,500", `S,"S"1`]
+    :open_quote => [`S,"S1`, `"S,S1`, `S, "S1""`, `S,S1,"`, `"`]
+  }
+
+  lines.map(line => copy line.bytes)
+}
+
+fn expect_answer(file: [u8], kinds: [Kind]) {
+  if kinds.find_where(kind => kind is not :crossing | :empty) is some(at) {
+    expect Roll.read(file) fails BadLine { line: at + 2, .. }
+  } else {
+    crossings = Roll.read(file).titles.values().sum(listed => listed.tags.size)
+    expect crossings == kinds.count(kind => kind is :crossing)
+  }
+}
+
+test "a roll is refused by a line that's really wrong, or else each of its lines is read" {
+  ending = each("\n", "\r\n", "\r")
+  kinds = [each(Kind.all), each(Kind.all), each(Kind.all)]
+  for seed in 1..=20 {
+    var rng = random.new(seed), file = copy "session,tag".bytes
+    for kind in kinds {
+      examples = kind.examples()
+      file.extend(ending)
+      file.extend(examples[rng.below(examples.size)])
+    }
+
+    if rng.below(2) == 0 { file.extend(ending) }
+    expect_answer(file, kinds)
+  }
 }
 
 test "whatever follows the heading is read or refused" (rest: List<u8>) {
