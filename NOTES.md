@@ -19,6 +19,7 @@
 13. No sheet changes the spelling of a tag from the scale, apart from the usual ' marks.
 14. Spaces around a title or tag never change who has a weighing or who goes back on the scale.
 15. A fragment whose records disagree in their kinds of value is never placed.
+16. When a roll is refused by a line's number, that line is really wrong.
 
 ## Other rules
 - The memory has the invented layout in README.md: 1,024 pages in four banks, where a back-link gives a position in a bank, and only the lost directory knew which bank.
@@ -41,7 +42,7 @@
 - A sample that's refused writes nothing, and its dump, key and roll each need a path of their own. If the key or the roll can't be saved once the dump has been, what's saved stays, nothing more is written, the message says so, and the exit code is 3.
 - A sample's roll has every animal that crossed the scale, even those whose page was never written.
 - Only `--roll` on `scan` and `export` is refused if it's repeated. Of any other repeated option, the last counts.
-- A roll is UTF-8, with or without a byte-order mark. A line that isn't, or that has a quote which is never closed, is refused as "line N". Lines are counted from 1, with the empty ones, and an empty file is refused as line 1.
+- A roll is UTF-8, with or without a byte-order mark. A line that isn't is refused as "line N". Lines are counted from 1, with the empty ones, and an empty file is refused as line 1.
 - A line of the roll that has only commas is empty, and empty cells at a line's end don't count. So `Steers,S1,` is read, and `Steers,,S1` is refused.
 - A tag that the scale stored as a number is matched as the sheets show it, so the number 7 matches 007, and 7.0 doesn't match 7.
 - For a clash, a tag is listed as many times as its title has lines that match it, however they're spelled.

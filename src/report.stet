@@ -142,7 +142,7 @@ pub fn summarize_roll(called: RollCall) -> Text {
     if why_not_placed(outcome) is some(why) { lines.push("Fragment {at + 1} isn't placed: {why}.") }
   }
 
-  // Unlike the dump, a roll can have line breaks and terminal escapes in its text.
+  // Unlike the dump, a roll can have tabs and terminal escapes in its text.
   lines.map(line => printf.replace_control_chars(line) + "\n").join("")
 }
 

@@ -133,7 +133,7 @@ test "the roll's part has each kind of line, and no tag twice" {
 
 expect roll_part([], roll_of("")) == "\nRoll: 0 of 0 weighed\n"
 
-expect roll_part([], Roll.read("session,tag\n\"A\nB\",\u{1b}[2J"))
+expect roll_part([], Roll.read("session,tag\n\"A\tB\",\u{1b}[2J"))
   == "\nRoll: 0 of 1 weighed\n1. A\u{fffd}B: 0 of 1\n   weigh again: \u{fffd}[2J\n"
 
 test "who goes back is spelled as on the roll, and who isn't on it as on the scale" {

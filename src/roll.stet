@@ -15,6 +15,8 @@ pub data BadLine { line: Int, why: Text }
 
 pub const heading: List<Text> = ["session", "tag"]
 
+const wrong_heading = "the heading has to be session,tag"
+
 const leniency = csv.Leniency { quotes: :allow_bare, trim_around_quotes: true, allow_lone_cr: true }
 
 fn Crossings.add(edit self, tag: Str) {
@@ -29,26 +31,29 @@ pub fn Crossings.times(self, key: TagKey) -> Int {
   @counts.get(key) else 0
 }
 
+// Each line is read by itself, so a fault in one can't be blamed on another.
 pub fn Roll.read(file: [u8]) -> Roll {
-  text = csv.repair(text_of(file), ',', leniency)
-  var input = csv.reader(text, ','), titles = Map<Text, Crossings>()
-  first = next_line(edit input)
-  if first != heading {
-    line = if first is none { 1 } else { input.line }
-    fail BadLine { line, why: "the heading has to be session,tag" }
-  }
-
-  while next_line(edit input) is some(cells) {
-    if cells.size != 2 or cells.has("") {
-      fail BadLine { line: input.line, why: "expected a session's title and a tag" }
+  text = text_of(file)
+  var titles = Map<Text, Crossings>(), has_heading = false
+  for at, line in lines_of(text) {
+    cells = cells_of(line) catch e { fail BadLine { line: at + 1, why: "{e.kind.message()}" } }
+    if cells.is_empty() { continue }
+    if not has_heading {
+      if cells != heading { fail BadLine { line: at + 1, why: wrong_heading } }
+      has_heading = true
+    } else if is_crossing(cells) {
+      // There may be more spaces after a leading apostrophe.
+      titles.get_or_insert(cells[0].trim(), Crossings {}).add(cells[1].trim())
+    } else {
+      fail BadLine { line: at + 1, why: "expected a session's title and a tag" }
     }
-
-    // There may be more spaces after a leading apostrophe.
-    titles.get_or_insert(cells[0].trim(), Crossings {}).add(cells[1].trim())
   }
 
+  if not has_heading { fail BadLine { line: 1, why: wrong_heading } }
   Roll { titles }
 }
+
+fn is_crossing(cells: [Text]) -> Bool { cells.size == 2 and not cells.has("") }
 
 fn text_of(file: [u8]) -> Text {
   var text = "", line = 0
@@ -61,14 +66,20 @@ fn text_of(file: [u8]) -> Text {
   text
 }
 
-// Returns the cells of the next line that has any. A spreadsheet pads its rows with empty cells,
-// even the empty rows, so those at the end of a line are dropped.
-fn next_line(edit input: csv.Reader) -> List<Text>? {
-  while input.next() catch e { fail BadLine { line: e.line, why: "{e.kind.message()}" } } {
-    var cells = input.row.map(cell => "{cell.trim().trim_prefix("'")}")
-    while cells.last() == "" { _ = cells.pop() }
-    if not cells.is_empty() { return cells }
-  }
+// A lone CR ends a line if the first line ends that way.
+fn lines_of(text: Str) -> List<Str> {
+  lines = text.lines()
+  if lines.first()?.has('\r') != true { return lines }
+  lines.flat_map(line => line.split('\r').list())
+}
 
-  none
+// A spreadsheet pads its rows with empty cells, even the empty rows, so those at the end of a line
+// are dropped.
+fn cells_of(line: Str) -> List<Text> {
+  // After a first line that ends in LF, a lone CR is read as a space, and a byte-order mark as
+  // text.
+  rows = csv.rows(csv.repair("\n{line}", ',', leniency), ',')
+  var cells = rows.flat_map(row => row.map(cell => "{cell.trim().trim_prefix("'")}"))
+  while cells.last() == "" { _ = cells.pop() }
+  cells
 }

@@ -39,7 +39,7 @@ test "a wrong heading is refused, as is none at all" {
 
 test "a line without two filled cells is refused by its place in the file" {
   bad = each("S", "S,", ",S1", "S, ", "S,'", "S,S1,500", "S,,S1", ",S,S1", `S,"S1`, `S,"S"1`)
-  expect Roll.read("session,tag\r\n\r\nS,\"two\r\nlines\"\r\n{bad}\r\nS,S2\r\n") fails BadLine {
+  expect Roll.read("session,tag\r\n\r\nS,\"S0\"\r\n,\r\n{bad}\r\nS,S2\r\n") fails BadLine {
     line: 5,
     ..,
   }
