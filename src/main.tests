@@ -784,6 +784,13 @@ test "an open quote is blamed on its own line" with scenarios {
   })
 }
 
+test "a roll from an old Mac isn't blamed on its heading" with scenarios {
+  with_tool(() => {
+    file = concat(["session,tag\rSteers,S1\rSteers,Ren", [u8(0x8e)], "e\r"])
+    expect_refused_line(file, "line 3 of the roll: it isn't UTF-8 text")
+  })
+}
+
 test "a first roll isn't dropped for a second" with scenarios {
   with_tool(() => {
     make_dump_of_three()
