@@ -51,7 +51,7 @@ expect Roll.read(concat(["session,tag\nS,S1\nK", [u8(0xfc)], "he,K1\n"])) fails 
 }
 
 // What a line is by itself, whatever is around it.
-type Kind = crossing | empty | malformed | open_quote
+type Kind = crossing | empty | malformed | open_quote | not_utf8
 
 fn Kind.examples(self) -> List<List<u8>> {
   lines: List<Text> = match self {
@@ -59,13 +59,22 @@ fn Kind.examples(self) -> List<List<u8>> {
     :empty => [" ", ",,", `""`]
     :malformed => ["S", "S,S1,500", `S,"S"1`]
     :open_quote => [`S,"S1`, `"S,S1`, `S, "S1""`, `S,S1,"`, `"`]
+    :not_utf8 => return [concat(["S,Ren", [u8(0x8e)], "e"]), concat([`"K`, [u8(0xc3)], `",K1`])]
   }
 
   lines.map(line => copy line.bytes)
 }
 
+fn line_to_blame(kinds: [Kind]) -> Int? {
+  if kinds.has(:not_utf8) {
+    return kinds.find_where(kind => kind is :not_utf8 | :open_quote)
+  }
+
+  kinds.find_where(kind => kind is not :crossing | :empty)
+}
+
 fn expect_answer(file: [u8], kinds: [Kind]) {
-  if kinds.find_where(kind => kind is not :crossing | :empty) is some(at) {
+  if line_to_blame(kinds) is some(at) {
     expect Roll.read(file) fails BadLine { line: at + 2, .. }
   } else {
     crossings = Roll.read(file).titles.values().sum(listed => listed.tags.size)
@@ -73,8 +82,10 @@ fn expect_answer(file: [u8], kinds: [Kind]) {
   }
 }
 
+fn any_ending() -> Str { each("\n", "\r\n", "\r") }
+
 test "a roll is refused by a line that's really wrong, or else each of its lines is read" {
-  ending = each("\n", "\r\n", "\r")
+  ending = any_ending()
   kinds = [each(Kind.all), each(Kind.all), each(Kind.all)]
   for seed in 1..=20 {
     var rng = random.new(seed), file = copy "session,tag".bytes
@@ -88,6 +99,23 @@ test "a roll is refused by a line that's really wrong, or else each of its lines
     expect_answer(file, kinds)
   }
 }
+
+test "so it is if each line ends in its own way" {
+  kind = each(Kind.crossing, :open_quote, :not_utf8)
+
+  // Without a comma, it could be more of the tag before a stray CR, as in the next test.
+  line = each(kind.examples().filter(example => example.has(',')))
+  file = concat(["session,tag", any_ending(), "S,S1", any_ending(), line, any_ending(), "S,S2"])
+  expect_answer(file, [:crossing, kind, :crossing])
+}
+
+test "a stray CR is a space if the first line ends in LF, and its line has a title and a tag" {
+  line = each("S,S\r1", "S\r,S 1", "\rS,S 1\r\r", "S,\"S 1\"\r,")
+  expect listing("session,tag\n{line}\n") == ["S: S 1 x1"]
+  expect Roll.read("session,tag\n{line}\n\rS\n") fails BadLine { line: 3, .. }
+}
+
+expect Roll.read("session,tag\nS,\"S1\rS,S2\"\n") fails BadLine { line: 2, .. }
 
 test "whatever follows the heading is read or refused" (rest: List<u8>) {
   roll = Roll.read(concat(["session,tag\n", rest])) catch e {
