@@ -2,6 +2,7 @@
 
 ## Open questions
 - **If one title lists tags that match each other, such as 7 and 007, are they one animal or two?** We can't tell, so each spelling counts as an animal. Letting one row answer for both could give an animal another's weighing and keep it out of reweigh.csv, against rules 9 and 10. So there, and only there, a matching row isn't always enough: a spelling is sent back if each such row could be another's (README.md has the rule). That can send back an animal which crossed twice, was typed in two ways and lost a weighing.
+- **In a roll whose first line ends in LF or CR LF, does a lone CR end a line?** It could also be a stray, as in `Steers,S<CR>1`, which is read as the tag `S 1`. We take it for a stray wherever that gives a good line, and otherwise for a line's end, so that rule 16 holds however the lines end. So `Steers,S1<CR>Steers,S2` is two lines, but `Steers,S1<CR>S2` is one, whose tag `S1 S2` goes back on the scale.
 
 ## Rules that must always hold
 1. A weight is never paired with an animal across a page join that the evidence leaves ambiguous.
@@ -43,6 +44,8 @@
 - A sample's roll has every animal that crossed the scale, even those whose page was never written.
 - Only `--roll` on `scan` and `export` is refused if it's repeated. Of any other repeated option, the last counts.
 - A roll is UTF-8, with or without a byte-order mark. A line that isn't is refused as "line N". Lines are counted from 1, with the empty ones, and an empty file is refused as line 1.
+- A roll is refused by its first wrong line. But a line that isn't UTF-8 comes before any other, except one above it with an open quote.
+- A roll's lines end in LF, CR LF or a lone CR, in any mix. But if the first ends in LF or CR LF, a lone CR is read as a space where it's next to a line's ending, or is outside quotes and leaves its line empty or with just a title and a tag.
 - A line of the roll that has only commas is empty, and empty cells at a line's end don't count. So `Steers,S1,` is read, and `Steers,,S1` is refused.
 - A tag that the scale stored as a number is matched as the sheets show it, so the number 7 matches 007, and 7.0 doesn't match 7.
 - For a clash, a tag is listed as many times as its title has lines that match it, however they're spelled.

@@ -33,10 +33,9 @@ pub fn Crossings.times(self, key: TagKey) -> Int {
 
 // Each line is read by itself, so a fault in one can't be blamed on another.
 pub fn Roll.read(file: [u8]) -> Roll {
-  text = text_of(file)
   var titles = Map<Text, Crossings>(), has_heading = false
-  for at, line in lines_of(text) {
-    cells = cells_of(line) catch e { fail BadLine { line: at + 1, why: "{e.kind.message()}" } }
+  for at, line in decode(lines_of(file)) {
+    cells = cells_of(line) catch e { fail bad_csv(at, e) }
     if cells.is_empty() { continue }
     if not has_heading {
       if cells != heading { fail BadLine { line: at + 1, why: wrong_heading } }
@@ -55,22 +54,51 @@ pub fn Roll.read(file: [u8]) -> Roll {
 
 fn is_crossing(cells: [Text]) -> Bool { cells.size == 2 and not cells.has("") }
 
-fn text_of(file: [u8]) -> Text {
-  var text = "", line = 0
-  for bytes in file.split('\n') {
-    line += 1
-    text.add(bytes.utf8() else fail BadLine { line, why: "it isn't UTF-8 text" })
-    text.push('\n')
-  }
-
-  text
+fn bad_csv(at: Size, problem: csv.ParseError) -> BadLine {
+  BadLine { line: at + 1, why: "{problem.kind.message()}" }
 }
 
-// A lone CR ends a line if the first line ends that way.
-fn lines_of(text: Str) -> List<Str> {
-  lines = text.lines()
-  if lines.first()?.has('\r') != true { return lines }
-  lines.flat_map(line => line.split('\r').list())
+// A line ends in LF, CR LF or a lone CR. But unless the first line ends in a lone CR, one may just
+// be a stray.
+fn lines_of(file: [u8]) -> List<[u8]> {
+  stretches = (file.strip_prefix("\u{feff}") else file).split('\n')
+    .map(stretch => stretch.strip_suffix("\r") else stretch)
+  if stretches[0].has('\r') {
+    return stretches.flat_map(stretch => stretch.split('\r').list())
+  }
+
+  var lines = List<[u8]>()
+  for stretch in stretches {
+    line = stretch.trim_chars("\r")
+    if line.has('\r') and not is_one_line(line) {
+      lines.append(line.split('\r').list())
+    } else {
+      lines.push(line)
+    }
+  }
+
+  lines
+}
+
+// With its CRs as spaces, it's empty or has a title and a tag.
+fn is_one_line(stretch: [u8]) -> Bool {
+  cells = cells_of(stretch.utf8_lossy()) catch _ { return false }
+  cells.is_empty() or is_crossing(cells)
+}
+
+// A line that isn't UTF-8 is refused before any other, except one above it with an open quote.
+fn decode(lines: [[u8]]) -> List<Str> {
+  var decoded = List<Str>()
+  for bytes in lines { decoded.push(bytes.utf8() else break) }
+  if decoded.size == lines.size { return decoded }
+
+  for at, line in decoded {
+    _ = cells_of(line) catch e {
+      if e.kind is :unclosed_quote { fail bad_csv(at, e) }
+    }
+  }
+
+  fail BadLine { line: decoded.size + 1, why: "it isn't UTF-8 text" }
 }
 
 // A spreadsheet pads its rows with empty cells, even the empty rows, so those at the end of a line
@@ -78,8 +106,11 @@ fn lines_of(text: Str) -> List<Str> {
 fn cells_of(line: Str) -> List<Text> {
   // After a first line that ends in LF, a lone CR is read as a space, and a byte-order mark as
   // text.
-  rows = csv.rows(csv.repair("\n{line}", ',', leniency), ',')
-  var cells = rows.flat_map(row => row.map(cell => "{cell.trim().trim_prefix("'")}"))
+  row = csv.rows(csv.repair("\n{line}", ',', leniency), ',').pop() else return []
+
+  // A CR that's left was inside quotes, where it's never a stray.
+  if row.any(cell => cell.has('\r')) { fail csv.ParseError { line: 1, kind: :unclosed_quote } }
+  var cells = row.map(cell => "{cell.trim().trim_prefix("'")}")
   while cells.last() == "" { _ = cells.pop() }
   cells
 }
