@@ -1,7 +1,6 @@
 # Notes
 
 ## Open questions
-- **If one title lists tags that match each other, such as 7 and 007, are they one animal or two?** We can't tell, so each spelling counts as an animal. Letting one row answer for both could give an animal another's weighing and keep it out of reweigh.csv, against rules 9 and 10. So there, and only there, a matching row isn't always enough: a spelling is sent back if each such row could be another's (README.md has the rule). That can send back an animal which crossed twice, was typed in two ways and lost a weighing.
 - **In a roll whose first line ends in LF or CR LF, does a lone CR end a line?** It could also be a stray, as in `Steers,S<CR>1`, which is read as the tag `S 1`. We take it for a stray wherever that gives a good line, and otherwise for a line's end, so that rule 16 holds however the lines end. So `Steers,S1<CR>Steers,S2` is two lines, but `Steers,S1<CR>S2` is one, whose tag `S1 S2` goes back on the scale.
 
 ## Rules that must always hold
@@ -16,7 +15,7 @@
 9. With a true and full roll, and within README.md's limits, no animal gets a weighing from another animal, session or week.
 10. Each listed animal either has a row in its session's roll sheet or is in reweigh.csv, never both.
 11. No weighing is in the roll sheets twice.
-12. An animal whose weight was recovered isn't sent back to the scale just for how the roll has its capitals or zeros, unless rule 9 or 10 needs that (see the open question).
+12. An animal whose weight was recovered isn't sent back to the scale just for how the roll has its capitals or zeros, unless rule 9 or 10 needs that. They do where one title lists tags that match each other, since each spelling counts as an animal.
 13. No sheet changes the spelling of a tag from the scale, apart from the usual ' marks.
 14. Spaces around a title or tag never change who has a weighing or who goes back on the scale.
 15. A fragment whose records disagree in their kinds of value is never placed.
