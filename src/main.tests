@@ -791,6 +791,17 @@ test "a roll from an old Mac isn't blamed on its heading" with scenarios {
   })
 }
 
+test "a good roll from an old Mac is read, with its quotes and spaces" with scenarios {
+  with_tool(() => {
+    make_dump_of_three()
+    title = "2026-10-05 Weaning"
+    write_file("roll", "session,tag\r\"{title}\",\"T0-1\"\r{title},' T0-2\r{title},T0-3\r")
+    last_part = "\nRoll: 3 of 3 weighed\n1. {title}: 3 of 3, from session 1\n"
+    due = CommandResult { stdout: run_command("scan dump").stdout + last_part }
+    expect run_command("export dump -o out --roll roll") == due
+  })
+}
+
 test "a first roll isn't dropped for a second" with scenarios {
   with_tool(() => {
     make_dump_of_three()

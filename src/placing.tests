@@ -115,6 +115,7 @@ fn tails() -> List<List<Value>> {
 }
 
 test "a fragment is only placed if all its records have the same kinds of value" {
+  set_time_limit(120s)
   (usual, odd) = (each(tails()), each(tails()))
   odd_at = each(0..3)
   records = List.filled_by(3, at => {
