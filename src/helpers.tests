@@ -1,9 +1,11 @@
-// Builds memories by hand for the tests of other modules.
+// Builds memories and rolls by hand for the tests of other modules.
 import csv
 import ./memory { Memory, Slot, slot_count }
 import ./page { Body, Content, Header, Page }
 import ./record { Definition, Field, Label }
+import ./rescue
 import ./roll { Roll }
+import ./roll_call { RollCall }
 
 // The dump has its full length, and every other page is blank.
 pub fn memory_of(pages: [(Slot, Content)]) -> Memory {
@@ -98,3 +100,9 @@ pub fn roll_file(sessions: Str) -> Text {
 }
 
 pub fn roll_of(sessions: Str) -> Roll { Roll.read(roll_file(sessions)) }
+
+// Rescues a memory that has these pages in its first slots, and calls the roll on it.
+pub fn call_roll_on(pages: [Content], book: Roll) -> RollCall {
+  dump = memory_of(in_order(pages))
+  roll_call.call(dump, rescue.rescue(dump), book)
+}

@@ -23,9 +23,10 @@ pub fn make_dump_of_three() {
 
 // Scans and exports the dump with its roll, which has to leave the rest of the answer as it is
 // without one.
-pub fn expect_roll_call(last_part: Str) {
+pub fn expect_roll_call(last_part: Str, exit_code: u8 = 1) {
   plain = run_command("scan dump")
-  due = CommandResult { exit_code: 1, stdout: plain.stdout + last_part, stderr: plain.stderr }
+  if exit_code == 0 { expect plain.stderr == "" }
+  due = CommandResult { exit_code, stdout: plain.stdout + last_part, stderr: plain.stderr }
   expect run_command("scan dump --roll roll") == due
   expect run_command("export dump -o out --roll roll") == due
   expect read_file("out/report.txt") == due.stdout

@@ -1,15 +1,12 @@
 import ./helpers {
-  closing, damaged, definition, first_page, in_order, intact, loose_page, loose_tags, memory_of,
-  opening, roll_of, weighing,
+  call_roll_on, closing, damaged, definition, first_page, intact, loose_page, loose_tags, opening,
+  roll_of, weighing,
 }
 import ./page { Body, Content, Header }
 import ./record { Definition, Field }
 
 fn outcomes(pages: [Content], sessions: Str) -> List<Outcome> {
-  dump = memory_of(in_order(pages))
-  rescued = rescue.rescue(dump)
-  book = roll_of(sessions)
-  place(dump, rescued, book, find_hosts(rescued, book))
+  call_roll_on(pages, roll_of(sessions)).outcomes
 }
 
 fn placed(title: Str, position: Size = 0) -> Outcome { :placed(Way { title, position }) }

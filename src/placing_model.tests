@@ -1,10 +1,9 @@
 // Compares the placing of fragments with a slow model of its rules, on rolls that may be wrong.
 import random { Rng }
-import ./helpers { in_order, intact, memory_of }
+import ./helpers { call_roll_on, intact }
 import ./page { Body, Content, Header }
 import ./placing { Outcome, Way }
 import ./record { Definition, Field, Label, Value }
-import ./rescue
 import ./roll { Roll }
 import ./roll_call { RollCall }
 
@@ -135,9 +134,8 @@ fn World.outcome(self, at: Size) -> Outcome {
 
 fn World.really_called(self) -> RollCall {
   pages = @sessions.map(session => session.page()) + @fragments.map(fragment => fragment.page())
-  dump = memory_of(in_order(pages))
   book = Roll.read("session,tag\n" + @lines.map(((title, tag)) => "{title},{tag}\n").join(""))
-  roll_call.call(dump, rescue.rescue(dump), book)
+  call_roll_on(pages, book)
 }
 
 test "each fragment has the model's outcome" {

@@ -1,5 +1,5 @@
 import ./helpers {
-  closing, damaged, first_page, in_order, loose_tags, memory_of, opening, roll_of, weighing,
+  call_roll_on, closing, damaged, first_page, loose_tags, memory_of, opening, roll_of, weighing,
 }
 import ./page { Content, Header }
 import ./roll { Roll }
@@ -98,10 +98,7 @@ test "a long list of pages is wrapped" {
     == "0, 1, 2, 3, 4, 5, 6, 7, 8, 9, 10, 11,\n          12"
 }
 
-fn roll_part(pages: [Content], book: Roll) -> Text {
-  dump = memory_of(in_order(pages))
-  summarize_roll(roll_call.call(dump, rescue.rescue(dump), book))
-}
+fn roll_part(pages: [Content], book: Roll) -> Text { summarize_roll(call_roll_on(pages, book)) }
 
 test "the roll's part has each kind of line, and no tag twice" {
   pages = [

@@ -1,7 +1,7 @@
 import csv
 import time
 import ./helpers {
-  cells_of, closing, damaged, first_page, in_order, intact, loose_page, loose_tags, memory_of,
+  call_roll_on, cells_of, closing, damaged, first_page, intact, loose_page, loose_tags, memory_of,
   opening, roll_of, short_memory_of, weighing,
 }
 import ./memory { Slot }
@@ -196,8 +196,7 @@ expect file_name("roll", 1, "Kühe\u{202e}\n2") == "roll-01-k-he-2.csv"
 expect file_name("roll", 1, "A".repeat(300)) == "roll-01-{"a".repeat(127)}.csv"
 
 fn roll_sheets(pages: [Content], book: Roll) -> List<(Text, List<Text>)> {
-  dump = memory_of(in_order(pages))
-  export_roll(roll_call.call(dump, rescue.rescue(dump), book))
+  export_roll(call_roll_on(pages, book))
     .map(sheet => (sheet.name, sheet.text.lines().map(line => "{line}")))
 }
 

@@ -192,10 +192,7 @@ test "a roll that only differs in its capitals and zeros can give exit code 0" w
       "roll",
       "session,tag,\r\n{title},t0-1,\r\n,,\r\n{title}, 'T000-02 ,\r\n{title},T0-3\r\n",
     )
-    last_part = "\nRoll: 3 of 3 weighed\n1. {title}: 3 of 3, from session 1\n"
-    due = CommandResult { stdout: run_command("scan dump").stdout + last_part }
-    expect run_command("scan dump --roll roll") == due
-    expect run_command("export dump -o out --roll roll") == due
+    expect_roll_call("\nRoll: 3 of 3 weighed\n1. {title}: 3 of 3, from session 1\n", exit_code: 0)
   })
 }
 
@@ -230,11 +227,8 @@ test "a session whose title has a stray space can be named" with scenarios {
   with_tool(() => {
     write_file("dump", dump_of(in_order([first_page("Steers ", ["S1", "S2"], is_last: true)])))
     write_file("roll", "session,tag\nSteers,S1\n' Steers,' S2\n")
-    plain = run_command("scan dump").stdout
-    expect plain.contains("1. Steers : 2 weighings")
-    expect run_command("scan dump --roll roll") == CommandResult {
-      stdout: plain + "\nRoll: 2 of 2 weighed\n1. Steers: 2 of 2, from session 1\n",
-    }
+    expect run_command("scan dump").stdout.contains("1. Steers : 2 weighings")
+    expect_roll_call("\nRoll: 2 of 2 weighed\n1. Steers: 2 of 2, from session 1\n", exit_code: 0)
   })
 }
 
@@ -316,8 +310,6 @@ test "a good roll from an old Mac is read, with its quotes and spaces" with scen
     make_dump_of_three()
     title = "2026-10-05 Weaning"
     write_file("roll", "session,tag\r\"{title}\",\"T0-1\"\r{title},' T0-2\r{title},T0-3\r")
-    last_part = "\nRoll: 3 of 3 weighed\n1. {title}: 3 of 3, from session 1\n"
-    due = CommandResult { stdout: run_command("scan dump").stdout + last_part }
-    expect run_command("export dump -o out --roll roll") == due
+    expect_roll_call("\nRoll: 3 of 3 weighed\n1. {title}: 3 of 3, from session 1\n", exit_code: 0)
   })
 }
