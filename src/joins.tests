@@ -52,7 +52,7 @@ test "a lookalike in another bank makes the join ambiguous" {
   expect successor(memory, 261) is none and successor(memory, 517) is none
 }
 
-test "so does a page there that's unreadable, or was written after an erase" {
+test "a page in another bank that's unreadable or from a later week makes the join ambiguous" {
   memory = pair_with(773, each(Content.unreadable, intact(Header { generation: 8 })))
   expect possible_predecessors(memory, 40) == [261, 773]
   expect successor(memory, 261) is none

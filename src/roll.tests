@@ -100,7 +100,7 @@ test "a roll is refused by a line that's really wrong, or else each of its lines
   }
 }
 
-test "so it is if each line ends in its own way" {
+test "a roll whose lines each end in their own way is read, or refused by a line that's wrong" {
   kind = each(Kind.crossing, :open_quote, :not_utf8)
 
   // Without a comma, it could be more of the tag before a stray CR, as in the next test.

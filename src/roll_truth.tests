@@ -132,22 +132,22 @@ fn check_herd(starts: [Label], count: Size, typing: Typing) {
   expect placed_count > 0
 }
 
-test "so does the roll of a herd that's weighed again and again" {
+test "each animal gets its own weighing or goes back, if one herd is weighed again and again" {
   set_time_limit(120s)
   check_herd(["A"], each(8, 30, 200), :exact)
 }
 
-test "so does a roll that drops the herd's capitals and zeros" {
+test "each animal gets its own weighing or goes back, if the roll drops capitals and zeros" {
   set_time_limit(120s)
   check_herd(["A0"], each(8, 200), :other_zeros)
 }
 
-test "so does the roll of a herd in which different animals have tags that match" {
+test "each animal gets its own weighing or goes back, if different animals' tags match" {
   set_time_limit(120s)
   check_herd(["A", "a", "A0", "a00"], each(8, 50), :exact)
 }
 
-test "so does its roll in small letters, if those tags differ in their zeros" {
+test "each animal gets its own weighing or goes back, if only zeros tell the roll's tags apart" {
   set_time_limit(120s)
   check_herd(["A", "A0", "A00"], each(8, 50), :small_letters)
 }

@@ -15,7 +15,7 @@ test "tags match if they differ only in capitals and in zeros at the front of a 
 expect key_of("T0-1")
   != key_of(each("T0-10", "T-1", "T01", "TO-1", "T0 1", "T0-1.0", "T0-1 ", "T0--1"))
 
-test "nothing else is forgiven" {
+test "tags that differ in more than capitals and leading zeros don't match" {
   (one, other) =
     each(("0", ""), ("101", "11"), ("1001", "101"), ("ü", "Ü"), ("[", "\{"), ("@", "`"))
   expect key_of(one) != key_of(other)
@@ -56,7 +56,7 @@ test "of two listed tags that match, neither is given a row that could be the ot
   expect sent_back("7 007 007", "007 007") == "7"
 }
 
-test "zeros still tell them apart on a roll in small letters" {
+test "zeros tell matching tags apart on a roll in small letters" {
   expect sent_back("y7 y007", "Y007") == "y7"
   expect sent_back("y7 y007", "Y7") == "y007"
 }

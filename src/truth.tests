@@ -122,7 +122,7 @@ test "a rescue gives all that's certain, and nothing that's false" (
   check_against_truth(sample.make(Plan { seed, sessions, head, damage, crossings }))
 }
 
-test "so does the rescue of a crowded memory, with many crossings" {
+test "a crowded memory with many crossings gives all that's certain, and nothing that's false" {
   set_time_limit(120s)
   check_against_truth(sample.make(Plan {
     seed: each(1..=4),
@@ -133,7 +133,7 @@ test "so does the rescue of a crowded memory, with many crossings" {
   }))
 }
 
-test "so does the rescue of a dump that was cut short" {
+test "a dump that was cut short gives all that's certain, and nothing that's false" {
   made = sample.make(Plan { seed: 5, sessions: 20, head: 100, damage: 0, crossings: 20 })
   check_against_truth(made, each(0, 1000, dump_size / 2, dump_size * 3 / 4, dump_size - 5000))
 }

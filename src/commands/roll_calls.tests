@@ -257,7 +257,7 @@ test "a fragment with a misfit record doesn't give Monday's weights as Friday's"
   })
 }
 
-test "a fragment with a misfit that has an extra value fits nothing either" with scenarios {
+test "a fragment with a misfit that has an extra value fits nothing" with scenarios {
   with_tool(() => {
     write_lone_page([["A3", "428.6", "North"], ["A4", "429.6"]])
     write_file("roll", roll_file("Fri: A3 A4"))
@@ -272,7 +272,7 @@ test "a fragment with a misfit that has an extra value fits nothing either" with
   })
 }
 
-test "a title still has to match exactly" with scenarios {
+test "a title has to match exactly" with scenarios {
   with_tool(() => {
     make_dump_of_three()
     write_file("roll", roll_file("2026-10-05 weaning: t0-1 t0-2 t0-3"))
@@ -287,7 +287,7 @@ test "a title still has to match exactly" with scenarios {
   })
 }
 
-test "with a roll, the exit code is also 1 if an animal has to be weighed again" with scenarios {
+test "with a roll, the exit code is 1 if an animal has to be weighed again" with scenarios {
   with_tool(() => {
     (extra, sessions, exit_code) = each(
       (Content.blank, "Steers: S1 S2 S3", 0),

@@ -150,7 +150,7 @@ test "a short dump exits with 1 even if every session that's left is complete" w
   })
 }
 
-test "so are the pages of a short dump" with scenarios {
+test "the pages of a short dump are placed by its roll" with scenarios {
   with_tool(() => {
     make_short_dump("--sessions 2 --head 20 --crossings 0 --roll roll", dropped: 1023)
     expect_roll_call("""
