@@ -41,7 +41,7 @@ test "at an ambiguous join, the tag and the weight are on separate lines" {
   ]
 }
 
-test "at any join of a short dump, current or erased, the tag and the weight are on separate lines" {
+test "at any join of a short dump, current or erased, tag and weight are on separate lines" {
   sheets = sheets_of(short_memory_of([
     (5, opening("Steers", "S1", "S2")),
     (7, closing(5, 5200, weighing("S3", 5300))),

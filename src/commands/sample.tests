@@ -59,6 +59,17 @@ test "sample refuses a key that has a file in place of its folder" with scenario
   })
 }
 
+test "a dump that's inside the key's or the roll's path can't be saved" with scenarios {
+  with_tool(() => {
+    expect run_command("sample -o same/dump {each("--key", "--roll")} same") == CommandResult {
+      exit_code: 3,
+      stderr: `scale-rescue: "same/dump": no such file or folder` + "\n",
+    }
+
+    expect read_file_bytes("same") is none
+  })
+}
+
 test "sample says so if it leaves a dump without its key" with scenarios {
   with_tool(() => {
     expect run_command("sample -o dump --key nowhere/key") == CommandResult {
