@@ -15,54 +15,6 @@ pub type Finding =
   | second_half(Slot, List<u8>)  // So is the start of this one.
   | damaged_page(Slot)
 
-// The record is on one intact page, or is the two halves on each side of a certain join.
-pub spec fn is_vouched_for(memory: Memory, record: Record) -> Bool {
-  memory.body(record.begins_on) is some(earlier)
-    and memory.body(record.ends_on) is some(later)
-    and if record.begins_on == record.ends_on {
-      later.records.has(record.bytes)
-    } else {
-      joins.is_certain(memory, record.begins_on, record.ends_on)
-        and record.bytes == earlier.beginning + later.ending
-    }
-}
-
-// How often the memory has the record: a page can have the same bytes twice, but a join has only
-// one.
-pub spec fn times_written(memory: Memory, record: Record) -> Int {
-  body = memory.body(record.ends_on) else return 0
-  if record.begins_on == record.ends_on {
-    body.records.count_of(record.bytes)
-  } else {
-    Int(is_vouched_for(memory, record))
-  }
-}
-
-// What the chain's page at `at` gives: the record that ends at its start, its own records, and a
-// half for each record that can't be finished.
-spec fn found_at(memory: Memory, chain: [Slot], at: Int) -> [Finding] {
-  slot = chain.get(at) else return []
-  header = memory.header(slot) else return [:damaged_page(slot)]
-  body = memory.body(slot) else return [:damaged_page(slot)]
-  front: [Finding] = if header.carried == 0 {
-    []
-  } else if chain.get(at - 1) is some(before) and memory.body(before) is some(earlier) {
-    [:record(Record { begins_on: before, ends_on: slot, bytes: earlier.beginning + body.ending })]
-  } else {
-    [:second_half(slot, body.ending)]
-  }
-
-  is_cut =
-    header.owed > 0 and not (chain.get(at + 1) is some(next) and memory.body(next) is not none)
-  front
-    + body.records.map(bytes => Finding.record(Record { begins_on: slot, ends_on: slot, bytes }))
-    + if is_cut { [Finding.first_half(slot, body.beginning)] } else { [] }
-}
-
-pub spec fn found_on(memory: Memory, chain: [Slot]) -> [Finding] {
-  range_list(0, chain.size).flat_map(at => found_at(memory, chain, at))
-}
-
 // Returns everything on the chain's pages, in the order it was written.
 pub fn read(memory: Memory, chain: [Slot]) -> List<Finding> {
   proved require chains.is_chain(memory, chain)
