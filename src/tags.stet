@@ -9,38 +9,6 @@ pub type TagKey = List<u8>
 // How two spellings may differ.
 type Leeway = nothing | capitals | capitals_and_zeros
 
-// These spec functions restate README.md's account of matching, and so share nothing with the code.
-
-// The byte at `at` is a zero at the front of a run of digits, and doesn't end that run.
-spec fn is_padding(tag: [u8], at: Int) -> Bool {
-  tag.get(at) == '0' and tag.get(at + 1) is some('0'..='9') and only_zeros_before(tag, at)
-}
-
-// No digit but 0 comes before `at` in its run of digits.
-spec fn only_zeros_before(tag: [u8], at: Int) -> Bool {
-  if at <= 0 { return true }
-  match tag.get(at - 1) {
-    some('0') => only_zeros_before(tag, at - 1)
-    some('1'..='9') => false
-    else => true
-  }
-}
-
-spec fn small(byte: u8) -> u8 {
-  if byte is 'A'..='Z' { byte - 'A' + 'a' } else { byte }
-}
-
-// The first `count` bytes in small letters, and without their padding.
-spec fn plain_form(tag: [u8], count: Int) -> [u8] {
-  claim result.size <= max(count, 0)
-
-  if count <= 0 or count > tag.size { return [] }
-  plain_form(tag, count - 1) + if is_padding(tag, count - 1) { [] } else { [small(tag[count - 1])] }
-}
-
-// Two tags match just if this is the same for both.
-pub spec fn plain(tag: Str) -> [u8] { plain_form(tag.bytes, tag.size) }
-
 pub fn key_of(tag: Str) -> TagKey {
   claim result == plain(tag)
 
@@ -54,25 +22,6 @@ pub fn key_of(tag: Str) -> TagKey {
   }
 
   kept
-}
-
-spec fn form(tag: Str, leeway: Leeway) -> [u8] {
-  match leeway {
-    :nothing => tag.bytes
-    :capitals => tag.bytes.map(small)
-    :capitals_and_zeros => plain(tag)
-  }
-}
-
-spec fn outnumbers_others(listed: [Text], weighed: [Text], tag: Text, leeway: Leeway) -> Bool {
-  weighed.count(row => form(row, leeway) == form(tag, leeway))
-    > listed.count(line => line != tag and form(line, leeway) == form(tag, leeway))
-}
-
-// More rows are like the tag than can be put down to the lines that are like it, but spelled in
-// another way. Usually there are no such lines, and any matching row is enough.
-pub spec fn has_weighing(listed: [Text], weighed: [Text], tag: Text) -> Bool {
-  any leeway in Leeway.all { outnumbers_others(listed, weighed, tag, leeway) }
 }
 
 fn Leeway.key(self, tag: Str) -> TagKey {

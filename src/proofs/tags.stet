@@ -1,5 +1,55 @@
-// What the rule for who has a weighing rules out.
+// When tags match, who has a weighing, and what that rules out. This restates README.md's account
+// of matching, and so shares nothing with the code.
 part of tags
+
+// The byte at `at` is a zero at the front of a run of digits, and doesn't end that run.
+spec fn is_padding(tag: [u8], at: Int) -> Bool {
+  tag.get(at) == '0' and tag.get(at + 1) is some('0'..='9') and only_zeros_before(tag, at)
+}
+
+// No digit but 0 comes before `at` in its run of digits.
+spec fn only_zeros_before(tag: [u8], at: Int) -> Bool {
+  if at <= 0 { return true }
+  match tag.get(at - 1) {
+    some('0') => only_zeros_before(tag, at - 1)
+    some('1'..='9') => false
+    else => true
+  }
+}
+
+spec fn small(byte: u8) -> u8 {
+  if byte is 'A'..='Z' { byte - 'A' + 'a' } else { byte }
+}
+
+// The first `count` bytes in small letters, and without their padding.
+spec fn plain_form(tag: [u8], count: Int) -> [u8] {
+  claim result.size <= max(count, 0)
+
+  if count <= 0 or count > tag.size { return [] }
+  plain_form(tag, count - 1) + if is_padding(tag, count - 1) { [] } else { [small(tag[count - 1])] }
+}
+
+// Two tags match just if this is the same for both.
+pub spec fn plain(tag: Str) -> [u8] { plain_form(tag.bytes, tag.size) }
+
+spec fn form(tag: Str, leeway: Leeway) -> [u8] {
+  match leeway {
+    :nothing => tag.bytes
+    :capitals => tag.bytes.map(small)
+    :capitals_and_zeros => plain(tag)
+  }
+}
+
+spec fn outnumbers_others(listed: [Text], weighed: [Text], tag: Text, leeway: Leeway) -> Bool {
+  weighed.count(row => form(row, leeway) == form(tag, leeway))
+    > listed.count(line => line != tag and form(line, leeway) == form(tag, leeway))
+}
+
+// More rows are like the tag than can be put down to the lines that are like it, but spelled in
+// another way. Usually there are no such lines, and any matching row is enough.
+pub spec fn has_weighing(listed: [Text], weighed: [Text], tag: Text) -> Bool {
+  any leeway in Leeway.all { outnumbers_others(listed, weighed, tag, leeway) }
+}
 
 // Unless its title also lists it in another spelling, an animal is sent back just if no row
 // matches.
