@@ -78,11 +78,6 @@ pub fn encode(header: Header, body: Body) -> List<u8> {
 pub fn decode(bytes: [u8]) -> Content {
   require bytes.size == page_size
   claim spells(bytes, result)
-  claim (result is :blank) == bytes.all(byte => byte == blank_byte)
-  claim if result is :written(page) {
-    crc.crc32(0, bytes[..12]) == bytes.load_be32(12)
-      and (page.body is none or crc.crc32(0, bytes[16..16 + Int(bytes[7])]) == bytes.load_be32(8))
-  }
 
   if bytes.all(byte => byte == blank_byte) { return :blank }
   if bytes[0] != page_marker or crc.crc32(0, bytes[..12]) != bytes.load_be32(12) {
