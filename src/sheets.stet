@@ -3,7 +3,6 @@ part proofs/sheets
 
 import codec
 import csv { ColumnFormat }
-import time
 import ./findings { Finding, Record }
 import ./herd { Weighings }
 import ./memory { Memory }
@@ -13,6 +12,7 @@ import ./rescue { Rescue, Session }
 import ./roll
 import ./roll_call { RollCall, Tally }
 import ./sample { Sample }
+import ./spreadsheet
 
 pub data Sheet { name: Text, text: Text }
 
@@ -20,7 +20,6 @@ pub data Sheet { name: Text, text: Text }
 data Line { remarks: List<Text> = [], values: List<Value> = [] }
 
 const remark_columns: List<Text> = ["source", "why", "pages", "found", "bytes"]
-const non_letters = ascii_set_where(byte => not byte.is_letter())
 
 // The most that a session's title can have. A longer one from a roll might not fit in a file's
 // name.
@@ -59,10 +58,10 @@ pub fn export(memory: Memory, rescued: Rescue) -> List<Sheet> {
 
 // The sheets that a roll adds: one for each title, and then reweigh.csv.
 pub fn export_roll(called: RollCall) -> List<Sheet> {
-  var sheets = List<Sheet>(), reweigh = roll_line(roll.heading)
+  var sheets = List<Sheet>(), reweigh = spreadsheet.text_line(roll.heading)
   for at, tally in called.tallies {
     sheets.push(Sheet { name: file_name("roll", at + 1, tally.title), text: tally_sheet(tally) })
-    for tag in tally.weigh_again { reweigh.add(roll_line([tally.title, tag])) }
+    for tag in tally.weigh_again { reweigh.add(spreadsheet.text_line([tally.title, tag])) }
   }
 
   sheets.push(Sheet { name: "reweigh.csv", text: reweigh })
@@ -123,46 +122,25 @@ fn numbered_sheet(remark_names: [Text], all_lines: [Line]) -> Text {
   text
 }
 
-// A column can hold a tag on one line and a weight on the next, so each line has its own formats.
+// `padding` is how many empty cells follow the values.
 fn Line.to_csv(self, padding: Size = 0) -> Text {
   claim if @remarks.is_empty() and padding == 0 { reads_as(result.bytes, plain_line(@values)) }
 
   var formats = List.filled(@remarks.size, ColumnFormat.general)
   for value in @values { formats.push(format_for(value)) }
 
-  var writer = csv.Writer.for_people(',', formats)
   cells = @remarks + @values.map(value => value.cell()) + List.filled(padding, "")
-  writer.write_row(cells)
   prove if @remarks.is_empty() and padding == 0 {
     csv.join_cells(cells, cells.size, ',') == with_commas(@values)
   } by {
     cells_show_values(cells, @values, cells.size)
   }
 
-  writer.take_text()
+  spreadsheet.csv_line(cells, formats)
 }
 
 fn format_for(value: Value) -> ColumnFormat {
-  if value is :label(label) { format_for_label(label) } else { :general }
-}
-
-// `:words` keeps a spreadsheet from turning the tag 007 into 7, but not MAR12 into a date. `:codes`
-// does both, but it would put a ' on every tag that has a letter and a digit.
-fn format_for_label(label: Str) -> ColumnFormat {
-  text = label.trim().lower_ascii()
-  if names_a_month(text) or looks_like_a_time(text) { :codes } else { :words }
-}
-
-// A month may be shortened as far as three letters.
-fn names_a_month(lowercase: Str) -> Bool {
-  lowercase.split_in(non_letters).any(word => {
-    word.size >= 3 and time.month_names.any(month => month.lower_ascii().starts_with(word))
-  })
-}
-
-fn looks_like_a_time(lowercase: Str) -> Bool {
-  lowercase.get(0)?.is_digit() == true
-    and (lowercase.has(':') or ["am", "pm", " a", " p"].any(ending => lowercase.ends_with(ending)))
+  if value is :label(label) { spreadsheet.format_for_text(label) } else { :general }
 }
 
 fn field_names(definition: Definition) -> List<Value> {
@@ -237,21 +215,14 @@ pub fn answer_key(made: Sample) -> Text {
 
 // Every crossing of the sample's current sessions, even those that were never written to a page.
 pub fn true_roll(made: Sample) -> Text {
-  var text = roll_line(roll.heading)
+  var text = spreadsheet.text_line(roll.heading)
   for truth in made.current {
     Weighings { definition, rows } = truth.weighings
     position = definition.tag_position() else panic("a sample's sessions have tags")
     for row in rows {
-      text.add(roll_line([definition.title, row[position].cell()]))
+      text.add(spreadsheet.text_line([definition.title, row[position].cell()]))
     }
   }
 
   text
-}
-
-// A roll's cells can be any text, and not just what the scale can show.
-fn roll_line(cells: [Text]) -> Text {
-  var writer = csv.Writer.for_people(',', cells.map(cell => format_for_label(cell)))
-  writer.write_row(cells)
-  writer.take_text()
 }
