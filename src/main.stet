@@ -9,6 +9,7 @@ import ./rescue { Rescue }
 import ./roll { Roll }
 import ./roll_call { RollCall }
 import ./sample { HeadCount, Percent, SessionCount }
+import ./sample_sheets
 import ./sheets { Sheet }
 
 // Rescues weighing sessions from the memory dump of a cattle scale that has lost its directory.
@@ -91,14 +92,14 @@ fn make_sample(options: SampleOptions) -> u8 {
 
   // It's too late to refuse now, even if another run has just taken one of these names.
   if options.key is some(key) {
-    io.save_new(key.path(), sheets.answer_key(made)) catch e {
+    io.save_new(key.path(), sample_sheets.answer_key(made)) catch e {
       unsaved = if options.roll is none { "its key wasn't" } else { "its key and roll weren't" }
       fail Failure.write_failed("the dump was written, but {unsaved}: {e}")
     }
   }
 
   if options.roll is some(roll) {
-    io.save_new(roll.path(), sheets.true_roll(made)) catch e {
+    io.save_new(roll.path(), sample_sheets.true_roll(made)) catch e {
       fail Failure.write_failed("the dump was written, but its roll wasn't: {e}")
     }
   }

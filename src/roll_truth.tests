@@ -9,6 +9,7 @@ import ./rescue
 import ./roll { Roll }
 import ./roll_call
 import ./sample { Percent, Plan, Sample, Truth }
+import ./sample_sheets
 import ./scale
 import ./sheets
 
@@ -24,7 +25,7 @@ fn Typing.spell(self, tag: Str) -> Text {
 }
 
 fn Typing.roll(self, made: Sample) -> Roll {
-  lines = cells_of(sheets.true_roll(made))[1..].map(line => "{line[0]},{@spell(line[1])}\n")
+  lines = cells_of(sample_sheets.true_roll(made))[1..].map(line => "{line[0]},{@spell(line[1])}\n")
   Roll.read("session,tag\n" + lines.join(""))
 }
 
@@ -35,7 +36,8 @@ fn check_true_roll(made: Sample, typing: Typing) -> Int {
   // README.md's limit: an erased week passes for the current one if none of that can be read.
   if dump.current_generation() != 42 { return 0 }
   rescued = rescue.rescue(dump)
-  exact = sheets.export_roll(roll_call.call(dump, rescued, Roll.read(sheets.true_roll(made))))
+  exact =
+    sheets.export_roll(roll_call.call(dump, rescued, Roll.read(sample_sheets.true_roll(made))))
   all_sheets = sheets.export_roll(roll_call.call(dump, rescued, typing.roll(made)))
   listed = made.current.map(truth => truth.weighings).filter(day => not day.rows.is_empty())
   expect all_sheets.size == listed.size + 1

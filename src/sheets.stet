@@ -1,17 +1,15 @@
-// The CSV files that the commands write.
+// The CSV files that `export` writes.
 part proofs/sheets
 
 import codec
 import csv { ColumnFormat }
 import ./findings { Finding, Record }
-import ./herd { Weighings }
 import ./memory { Memory }
 import ./record { Definition, Value }
 import ./report
 import ./rescue { Rescue, Session }
 import ./roll
 import ./roll_call { RollCall, Tally }
-import ./sample { Sample }
 import ./spreadsheet
 
 pub data Sheet { name: Text, text: Text }
@@ -197,32 +195,4 @@ fn describe_record(memory: Memory, found: Record) -> Line {
 
 fn hex(bytes: [u8]) -> Text {
   if bytes.is_empty() { "" } else { "0x{codec.hex(bytes)}" }
-}
-
-// Every weighing of the sample's current sessions, after its session's title.
-pub fn answer_key(made: Sample) -> Text {
-  var sheet = csv.Writer.for_people(',')
-  for truth in made.current {
-    for row in truth.weighings.rows {
-      sheet.write_cell(truth.weighings.definition.title)
-      for value in row { sheet.write_cell(value.cell()) }
-      sheet.end_row()
-    }
-  }
-
-  sheet.take_text()
-}
-
-// Every crossing of the sample's current sessions, even those that were never written to a page.
-pub fn true_roll(made: Sample) -> Text {
-  var text = spreadsheet.text_line(roll.heading)
-  for truth in made.current {
-    Weighings { definition, rows } = truth.weighings
-    position = definition.tag_position() else panic("a sample's sessions have tags")
-    for row in rows {
-      text.add(spreadsheet.text_line([definition.title, row[position].cell()]))
-    }
-  }
-
-  text
 }
