@@ -36,17 +36,19 @@ pub fn export(memory: Memory, rescued: Rescue) -> List<Sheet> {
   for at, session in rescued.sessions {
     name = file_name("session", at + 1, session.definition.title)
     sheets.push(Sheet { name, text: session_sheet(session) })
-    uncertain.append(lines(memory, "session {at + 1}", "the session is incomplete", session.losses))
+    uncertain.append(
+      finding_lines(memory, "session {at + 1}", "the session is incomplete", session.losses)
+    )
   }
 
   for at, fragment in rescued.uncertain() {
     why = report.explain(fragment.reason)
-    uncertain.append(lines(memory, "fragment {at + 1}", why, fragment.findings))
+    uncertain.append(finding_lines(memory, "fragment {at + 1}", why, fragment.findings))
   }
 
   for at, fragment in rescued.erased() {
     why = report.explain(fragment.reason)
-    erased.append(lines(memory, "erased {at + 1}", why, fragment.findings))
+    erased.append(finding_lines(memory, "erased {at + 1}", why, fragment.findings))
   }
 
   sheets.push(Sheet { name: "fragments.csv", text: numbered_sheet(remark_columns, uncertain) })
@@ -145,17 +147,19 @@ fn field_names(definition: Definition) -> List<Value> {
   definition.fields.map(field => Value.label(field.name))
 }
 
-fn lines(memory: Memory, source: Str, why: Str, found: [Finding]) -> List<Line> {
+// A line of fragments.csv or erased.csv for each finding, with the remarks in `remark_columns`.
+fn finding_lines(memory: Memory, source: Str, why: Str, found: [Finding]) -> List<Line> {
   found.map(finding => {
-    var line = describe(memory, finding)
+    var line = finding_line(memory, finding)
     line.remarks.insert(0, source)
     line.remarks.insert(1, why)
     line
   })
 }
 
-// The remarks are the pages, what was found, and its bytes unless the values say it all.
-fn describe(memory: Memory, finding: Finding) -> Line {
+// A line without its source and reason. Its remarks are the pages, what was found, and its bytes
+// unless the values say it all.
+fn finding_line(memory: Memory, finding: Finding) -> Line {
   // A half gives no value that isn't whole on its own page, and a second half gives none at all.
   claim match finding {
     :record(_) => true
@@ -164,7 +168,7 @@ fn describe(memory: Memory, finding: Finding) -> Line {
   }
 
   match finding {
-    :record(found) => describe_record(memory, found)
+    :record(found) => record_line(memory, found)
     :first_half(slot, bytes) => Line {
       remarks: ["{slot}", "first half", hex(bytes)],
       values: record.leading_values(bytes),
@@ -176,14 +180,10 @@ fn describe(memory: Memory, finding: Finding) -> Line {
   }
 }
 
-fn describe_record(memory: Memory, found: Record) -> Line {
+fn record_line(memory: Memory, found: Record) -> Line {
   var pages = "{found.begins_on}"
   if found.ends_on != found.begins_on { pages.add(" > {found.ends_on}") }
-  opens_session = memory.header(found.ends_on) is some(header)
-    and header.link is none
-    and memory.body(found.ends_on) is some(body)
-    and body.records.first() == found.bytes
-  if opens_session and Definition.decode(found.bytes) is some(definition) {
+  if is_first_on_first_page(memory, found) and Definition.decode(found.bytes) is some(definition) {
     values = [Value.label(definition.title)] + field_names(definition)
     return Line { remarks: [pages, "fields", ""], values }
   }
@@ -191,6 +191,14 @@ fn describe_record(memory: Memory, found: Record) -> Line {
   values = record.decode(found.bytes)
     else return Line { remarks: [pages, "malformed record", hex(found.bytes)] }
   Line { remarks: [pages, "record", ""], values }
+}
+
+// That's where a session's definition is stored.
+fn is_first_on_first_page(memory: Memory, found: Record) -> Bool {
+  memory.header(found.ends_on) is some(header)
+    and header.link is none
+    and memory.body(found.ends_on) is some(body)
+    and body.records.first() == found.bytes
 }
 
 fn hex(bytes: [u8]) -> Text {
