@@ -1,11 +1,13 @@
 // The command line, and all that touches files.
+part proofs/main
+
 import cli
 import io
 import system
 import ./memory { Memory, Slot, dump_size }
 import ./placing { Mismatch }
-import ./report
 import ./rescue { Rescue }
+import ./results { Results }
 import ./roll { Roll }
 import ./roll_call { RollCall }
 import ./sample { HeadCount, Percent, SessionCount }
@@ -173,15 +175,27 @@ fn call_roll(loaded: Memory, rescued: Rescue, roll_file: cli.File?) -> RollCall?
   }
 }
 
-fn summary_of(loaded: Memory, rescued: Rescue, called: RollCall?) -> Text {
-  var summary = report.summarize(loaded, rescued)
-  if called is some(answer) { summary.add(report.summarize_roll(answer)) }
-  summary
+// All that `scan` and `export` have to say comes from the rescue of this dump, and from this roll.
+fn examine(dump: Path, roll_file: cli.File?) -> Results {
+  claim if succeeds {
+    any load(path) returned loaded {
+      path == dump and any call_roll(from, sorted, file) returned called {
+        from == loaded
+          and sorted == rescue.rescue(loaded)
+          and file == roll_file
+          and result == Results { loaded, rescued: sorted, called }
+      }
+    }
+  }
+
+  loaded = load(dump)
+  rescued = rescue.rescue(loaded)
+  called = call_roll(loaded, rescued, roll_file)
+  Results { loaded, rescued, called }
 }
 
-fn exit_code_for(loaded: Memory, rescued: Rescue, called: RollCall?) -> u8 {
-  if called is some(answer) and not answer.is_all_weighed() { return exit_incomplete }
-  if rescued.is_complete(loaded) { 0 } else { exit_incomplete }
+fn exit_code_for(found: Results) -> u8 {
+  if found.is_complete() { 0 } else { exit_incomplete }
 }
 
 fn print(text: Str) {
@@ -189,66 +203,30 @@ fn print(text: Str) {
 }
 
 fn scan(dump: Path, roll_file: cli.File?) -> u8 {
-  claim if succeeds {
-    any load(path) returned loaded {
-      path == dump and any call_roll(from, sorted, file) returned called {
-        from == loaded
-          and sorted == rescue.rescue(loaded)
-          and file == roll_file
-          and (result == 0) == (sorted.is_complete(loaded) and called?.is_all_weighed() != false)
-      }
-    }
-  }
+  claim if succeeds { is_exit_code_for(dump, roll_file, result) }
 
-  loaded = load(dump)
-  rescued = rescue.rescue(loaded)
-  called = call_roll(loaded, rescued, roll_file)
-  print(summary_of(loaded, rescued, called))
-  exit_code_for(loaded, rescued, called)
+  found = examine(dump, roll_file)
+  print(found.summary())
+  exit_code_for(found)
 }
 
 fn export(dump: Path, folder: Path, roll_file: cli.File?) -> u8 {
   // What's saved, and the exit code, come from the rescue of this dump.
   claim before save_export(to, all_sheets, _) {
-    to == folder and any load(path) returned loaded {
-      path == dump and any call_roll(from, sorted, file) returned called {
-        from == loaded
-          and sorted == rescue.rescue(loaded)
-          and file == roll_file
-          and all_sheets == sheets.export(loaded, sorted) + roll_sheets(called)
-      }
+    to == folder and any examine(path, file) returned found {
+      path == dump and file == roll_file and all_sheets == found.all_sheets()
     }
   }
 
   claim if succeeds {
-    save_export returned _ and any load(path) returned loaded {
-      path == dump and any call_roll(from, sorted, file) returned called {
-        from == loaded
-          and sorted == rescue.rescue(loaded)
-          and file == roll_file
-          and (result == 0) == (sorted.is_complete(loaded) and called?.is_all_weighed() != false)
-      }
-    }
+    save_export returned _ and is_exit_code_for(dump, roll_file, result)
   }
 
-  loaded = load(dump)
-  rescued = rescue.rescue(loaded)
-  called = call_roll(loaded, rescued, roll_file)
-  summary = summary_of(loaded, rescued, called)
-  save_export(
-    folder,
-    sheets.export(loaded, rescued) + roll_sheets(called),
-    summary,
-  ) catch io.Error(e) {
-    fail write_failure(e)
-  }
-
+  found = examine(dump, roll_file)
+  summary = found.summary()
+  save_export(folder, found.all_sheets(), summary) catch io.Error(e) { fail write_failure(e) }
   print(summary)
-  exit_code_for(loaded, rescued, called)
-}
-
-fn roll_sheets(called: RollCall?) -> List<Sheet> {
-  if called is some(answer) { sheets.export_roll(answer) } else { [] }
+  exit_code_for(found)
 }
 
 // The folder has to be empty, or another dump's sessions could pass for this one's. The report is
