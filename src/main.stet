@@ -55,6 +55,9 @@ const exit_write_failed: u8 = 3
 // Each holds the message for the user.
 type Failure = refused(Text) | write_failed(Text)
 
+// A file that `sample` writes, and what a message calls it.
+data Output { name: Text, path: Path }
+
 fn write_failure(problem: io.Error) -> Failure {
   if problem.reason is :exists | :not_empty | :not_folder {
     :refused("{problem}")
@@ -79,15 +82,9 @@ fn make_sample(options: SampleOptions) -> u8 {
   }
 
   if options.drop_page is some(slot) { made.drop_page(slot) }
-  out = options.out.path()
   {
-    if options.key is some(key) { check_extra_path("key", key.path(), out) }
-    if options.roll is some(roll) { check_extra_path("roll", roll.path(), out) }
-    if options.key is some(key) and options.roll is some(roll) {
-      check_apart(key.path(), roll.path())
-    }
-
-    io.save_new(out, made.dump)
+    check_paths(options)
+    io.save_new(options.out.path(), made.dump)
   } catch io.Error(e) {
     fail write_failure(e)
   }
@@ -109,21 +106,30 @@ fn make_sample(options: SampleOptions) -> u8 {
   0
 }
 
-// Finds what would have the key or the roll refused, while the dump is still unwritten.
-fn check_extra_path(name: Str, path: Path, dump: Path) {
+// Each output needs a free path of its own. This finds what would have the key or the roll refused,
+// while the dump is still unwritten.
+fn check_paths(options: SampleOptions) {
+  var outputs: List<Output> = [Output { name: "dump", path: options.out.path() }]
+  if options.key is some(key) { outputs.push(Output { name: "key", path: key.path() }) }
+  if options.roll is some(roll) { outputs.push(Output { name: "roll", path: roll.path() }) }
+  for at in 1..outputs.size {
+    later = outputs[at]
+    check_is_free(later.path)
+    for earlier_at, earlier in outputs[..at] {
+      // A dump that's inside a free path has no folder, so it fails before anything is saved.
+      if io.is_within(later.path, earlier.path)
+          or (earlier_at > 0 and io.is_within(earlier.path, later.path)) {
+        fail Failure.refused("the {later.name} needs a path apart from the {earlier.name}'s")
+      }
+    }
+  }
+}
+
+fn check_is_free(path: Path) {
   if io.exists(path) { fail io.error(path, :exists) }
 
   // Opening it fails in another way if there's a file in place of one of its folders.
   _ = io.open(path) catch io.Error { reason: :missing, .. } {}
-  if io.is_within(path, dump) {
-    fail Failure.refused("the {name} needs a path apart from the dump's")
-  }
-}
-
-fn check_apart(key: Path, roll: Path) {
-  if io.is_within(roll, key) or io.is_within(key, roll) {
-    fail Failure.refused("the roll needs a path apart from the key's")
-  }
 }
 
 fn load(path: Path) -> Memory {
