@@ -31,7 +31,7 @@ These are the ones that neither SPEC.md nor README.md gives.
 
 ### Reading a roll
 - A roll is UTF-8, with or without a byte-order mark.
-- Its lines end in LF, CR LF or a lone CR, in any mix. But if the first ends in LF or CR LF, a lone CR is read as a space where it's next to a line's ending, or is outside quotes and leaves its line empty or with just a title and a tag. So `Steers,S1<CR>Steers,S2` is two lines, but `Steers,S1<CR>S2` is one, with the tag `S1 S2`.
+- Its lines end in LF, CR LF or a lone CR, in any mix. But if the first ends in LF or CR LF, a lone CR is read as a space where it's next to a line's ending, or is outside quotes and leaves its line empty or with just a title and a tag. So `Steers,S1<CR>Steers,S2` is two lines, but `Steers,S1<CR>S2` is one, with the tag `S1 S2`. A run of such CRs is one space.
 - Empty cells at a line's end don't count, so a line of only commas is empty. `Steers,S1,` is read, and `Steers,,S1` is refused.
 - A roll is refused by its first wrong line. But a line that isn't UTF-8 comes before any other, except one above it with an open quote. Lines are counted from 1, with the empty ones, and an empty file is refused as line 1.
 

@@ -1,5 +1,5 @@
 // The foreman's tally book: who crossed the scale in each session.
-import csv
+import ./roll_lines { Fault }
 import ./tags { TagKey, key_of }
 
 // A title's lines. `tags` has each one's tag, as the roll spells it, with no spaces at its ends.
@@ -8,16 +8,15 @@ pub type Crossings { pub readonly tags: List<Text> = [], counts: Map<TagKey, Int
     (@counts.get(key) else 0) == @tags.count(tag => tags.plain(tag) == key)
   }
 
-// The titles are in the order that they first appear too.
+// The titles are in the order that they first appear in the file.
 pub data Roll { titles: Map<Text, Crossings> }
 
 pub data BadLine { line: Int, why: Text }
 
+// What the lines so far have given.
+type Reader { titles: Map<Text, Crossings> = Map(), has_heading: Bool = false }
+
 pub const heading: List<Text> = ["session", "tag"]
-
-const wrong_heading = "the heading has to be session,tag"
-
-const leniency = csv.Leniency { quotes: :allow_bare, trim_around_quotes: true, allow_lone_cr: true }
 
 fn Crossings.add(edit self, tag: Str) {
   @tags.push(tag)
@@ -31,86 +30,37 @@ pub fn Crossings.times(self, key: TagKey) -> Int {
   @counts.get(key) else 0
 }
 
-// Each line is read by itself, so a fault in one can't be blamed on another.
+// Each line is read by itself, so a fault in one can't be blamed on another. The first wrong line
+// is blamed. But in a file that isn't all UTF-8, only the bad bytes and an open quote count as
+// wrong.
 pub fn Roll.read(file: [u8]) -> Roll {
-  var titles = Map<Text, Crossings>(), has_heading = false
-  for at, line in decode(lines_of(file)) {
-    cells = cells_of(line) catch e { fail bad_csv(at, e) }
-    if cells.is_empty() { continue }
-    if not has_heading {
-      if cells != heading { fail BadLine { line: at + 1, why: wrong_heading } }
-      has_heading = true
-    } else if is_crossing(cells) {
-      // There may be more spaces after a leading apostrophe.
-      titles.get_or_insert(cells[0].trim(), Crossings {}).add(cells[1].trim())
-    } else {
-      fail BadLine { line: at + 1, why: "expected a session's title and a tag" }
+  is_utf8 = file.utf8() is not none
+  var reader = Reader {}
+  for at, line in roll_lines.lines_of(file) {
+    {
+      cells = roll_lines.cells_of(line.utf8() else fail Fault.not_utf8)
+      if is_utf8 { reader.add_line(cells) }
+    } catch fault {
+      if is_utf8 or fault is :not_utf8 | :open_quote {
+        fail BadLine { line: at + 1, why: fault.message }
+      }
     }
   }
 
-  if not has_heading { fail BadLine { line: 1, why: wrong_heading } }
-  Roll { titles }
+  if not reader.has_heading { fail BadLine { line: 1, why: Fault.wrong_heading.message } }
+  Roll { titles: take reader.titles }
 }
 
-fn is_crossing(cells: [Text]) -> Bool { cells.size == 2 and not cells.has("") }
-
-fn bad_csv(at: Size, problem: csv.ParseError) -> BadLine {
-  BadLine { line: at + 1, why: "{problem.kind.message()}" }
-}
-
-// A line ends in LF, CR LF or a lone CR. But unless the first line ends in a lone CR, one may just
-// be a stray.
-fn lines_of(file: [u8]) -> List<[u8]> {
-  stretches = (file.strip_prefix("\u{feff}") else file).split('\n')
-    .map(stretch => stretch.strip_suffix("\r") else stretch)
-  if stretches[0].has('\r') {
-    return stretches.flat_map(stretch => stretch.split('\r').list())
+fn Reader.add_line(edit self, cells: [Text]) {
+  if cells.is_empty() { return }
+  if not @has_heading {
+    if cells != heading { fail Fault.wrong_heading }
+    @has_heading = true
+    return
   }
 
-  var lines = List<[u8]>()
-  for stretch in stretches {
-    line = stretch.trim_chars("\r")
-    if line.has('\r') and not is_one_line(line) {
-      lines.append(line.split('\r').list())
-    } else {
-      lines.push(line)
-    }
-  }
+  if not roll_lines.is_crossing(cells) { fail Fault.not_a_crossing }
 
-  lines
-}
-
-// With its CRs as spaces, it's empty or has a title and a tag.
-fn is_one_line(stretch: [u8]) -> Bool {
-  cells = cells_of(stretch.utf8_lossy()) catch _ { return false }
-  cells.is_empty() or is_crossing(cells)
-}
-
-// A line that isn't UTF-8 is refused before any other, except one above it with an open quote.
-fn decode(lines: [[u8]]) -> List<Str> {
-  var decoded = List<Str>()
-  for bytes in lines { decoded.push(bytes.utf8() else break) }
-  if decoded.size == lines.size { return decoded }
-
-  for at, line in decoded {
-    _ = cells_of(line) catch e {
-      if e.kind is :unclosed_quote { fail bad_csv(at, e) }
-    }
-  }
-
-  fail BadLine { line: decoded.size + 1, why: "it isn't UTF-8 text" }
-}
-
-// A spreadsheet pads its rows with empty cells, even the empty rows, so those at the end of a line
-// are dropped.
-fn cells_of(line: Str) -> List<Text> {
-  // After a first line that ends in LF, a lone CR is read as a space, and a byte-order mark as
-  // text.
-  row = csv.rows(csv.repair("\n{line}", ',', leniency), ',').pop() else return []
-
-  // A CR that's left was inside quotes, where it's never a stray.
-  if row.any(cell => cell.has('\r')) { fail csv.ParseError { line: 1, kind: :unclosed_quote } }
-  var cells = row.map(cell => "{cell.trim().trim_prefix("'")}")
-  while cells.last() == "" { _ = cells.pop() }
-  cells
+  // There may be more spaces after a leading apostrophe.
+  @titles.get_or_insert(cells[0].trim(), Crossings {}).add(cells[1].trim())
 }

@@ -115,6 +115,8 @@ test "a stray CR is a space if the first line ends in LF, and its line has a tit
   expect Roll.read("session,tag\n{line}\n\rS\n") fails BadLine { line: 3, .. }
 }
 
+expect listing("session,tag\nS,S\r\r1\n") == ["S: S 1 x1"]
+
 expect Roll.read("session,tag\nS,\"S1\rS,S2\"\n") fails BadLine { line: 2, .. }
 
 test "whatever follows the heading is read or refused" (rest: List<u8>) {
