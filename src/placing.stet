@@ -1,31 +1,32 @@
 // Decides, from the roll, which session each current fragment belongs to.
 //
 // A fragment is only placed if no other session could have it, on the roll or not. Placing joins no
-// pages, so only whole records count. Spaces at either end of a title or a tag count for nothing.
+// pages, so only whole records count.
 part proofs/placing
 
 import ./findings { Record }
 import ./memory { Memory }
+import ./names { Name, name_of }
 import ./record { Value }
 import ./rescue { Fragment, Rescue, Session }
 import ./roll { Crossings, Roll }
 import ./tags { TagKey, key_of, plain }
 
 // A listed title, and the position of the tag in each record.
-pub data Way { title: Text, position: Size }
+pub data Way { title: Name, position: Size }
 
 pub type Outcome =
   | untried  // It has no whole record.
   | placed(Way)
   | fits_nothing           // It may still fit a session that isn't on the roll.
-  | fits_many(List<Text>)  // These are the titles, distinct and sorted.
+  | fits_many(List<Text>)  // These are the titles to show, distinct and sorted.
   | clashes
 
 // The recovered session of a listed title. `at` is its place among the rescue's sessions.
 pub data Host { at: Size, tag_position: Size, keys: Set<TagKey> }
 
 // Each holds the title.
-pub type Mismatch = shared_title(Text) | no_tag_field(Text)
+pub type Mismatch = shared_title(Name) | no_tag_field(Name)
 
 // A fragment's whole records. `columns` has the keys of their cells at each position that they all
 // have.
@@ -43,12 +44,12 @@ type Piece {
   }
 
 // Returns the recovered session of each listed title that has one.
-pub fn find_hosts(rescued: Rescue, roll: Roll) -> Map<Text, Host> {
+pub fn find_hosts(rescued: Rescue, roll: Roll) -> Map<Name, Host> {
   claim if succeeds { are_hosts(rescued, roll, result) }
 
-  var hosts = Map<Text, Host>()
+  var hosts = Map<Name, Host>()
   for at, session in rescued.sessions {
-    title = session.definition.title.trim()
+    title = name_of(session.definition.title)
     if not roll.titles.has(title) { continue }
     if hosts.has(title) { fail Mismatch.shared_title(title) }
     tag_position = session.definition.tag_position() else fail Mismatch.no_tag_field(title)
@@ -59,13 +60,26 @@ pub fn find_hosts(rescued: Rescue, roll: Roll) -> Map<Text, Host> {
   hosts
 }
 
+// Returns the place of each recovered session whose title isn't on the roll.
+pub fn find_unlisted(rescued: Rescue, roll: Roll) -> List<Size> {
+  claim are_unlisted(rescued, roll, result)
+
+  var unlisted = List<Size>()
+  for at, session in rescued.sessions {
+    if not roll.titles.has(name_of(session.definition.title)) { unlisted.push(at) }
+  }
+
+  unlisted
+}
+
 // Returns an outcome for each of the rescue's uncertain fragments.
-pub fn place(memory: Memory, rescued: Rescue, roll: Roll, hosts: Map<Text, Host>) -> List<Outcome> {
+pub fn place(memory: Memory, rescued: Rescue, roll: Roll, hosts: Map<Name, Host>) -> List<Outcome> {
   proved require are_hosts(rescued, roll, hosts)
   claim follows_rules(memory, rescued, roll, rescued.uncertain(), result)
 
   pieces = rescued.uncertain().map(fragment => piece_of(memory, fragment))
-  alone = pieces.map(piece => fit(memory, rescued, roll, hosts, piece))
+  unlisted = find_unlisted(rescued, roll)
+  alone = pieces.map(piece => fit(memory, rescued, roll, hosts, unlisted, piece))
   prove every at, fragment in rescued.uncertain() {
     every way: Way {
       every rows: List<List<Value>> {
@@ -142,7 +156,7 @@ fn are_alike(rows: [List<Value>]) -> Bool {
 fn keys_at(rows: [List<Value>], position: Size) -> Set<TagKey> {
   claim every key: TagKey { result.has(key) == has_key(rows, position, key) }
 
-  Set.of(rows.map(values => key_of(values[position].cell().trim())))
+  Set.of(rows.map(values => key_of(name_of(values[position].cell()))))
 }
 
 // The outcome for a fragment, unless another clashes with it.
@@ -150,10 +164,11 @@ fn fit(
   memory: Memory,
   rescued: Rescue,
   roll: Roll,
-  hosts: Map<Text, Host>,
+  hosts: Map<Name, Host>,
+  unlisted: [Size],
   piece: Piece,
 ) -> Outcome {
-  proved require are_hosts(rescued, roll, hosts)
+  proved require are_hosts(rescued, roll, hosts) and are_unlisted(rescued, roll, unlisted)
   claim every way: Way {
     (result == :placed(way))
       == (not piece.is_empty
@@ -166,24 +181,23 @@ fn fit(
   ways = ways_on_roll(memory, rescued, roll, hosts, piece)
   if ways.is_empty() { return :fits_nothing }
   prove ways.size < 2 or (ways[0] != ways[1] and ways.has(ways[0]) and ways.has(ways[1]))
-  unlisted = rescued.sessions.filter_map(session => {
-    title = session.definition.title
-    if not roll.titles.has(title.trim()) and may_continue(memory, session, piece) {
-      some("{title}")
-    } else {
-      none
-    }
-  })
+  off_roll = unlisted.filter(at => may_continue(memory, rescued.sessions[at], piece))
+  prove off_roll.is_empty() == every session in rescued.sessions {
+    roll.titles.has(Name(session.definition.title.trim()))
+      or not could_continue(memory, session, piece.rows, piece.has_first_page)
+  }
 
-  if ways.size == 1 and unlisted.is_empty() { return :placed(ways[0]) }
-  :fits_many(Set.of(ways.map(way => way.title) + unlisted).keys().sorted())
+  if ways.size == 1 and off_roll.is_empty() { return :placed(ways[0]) }
+  titles =
+    ways.map(way => Text(way.title)) + off_roll.map(at => "{rescued.sessions[at].definition.title}")
+  :fits_many(Set.of(titles).keys().sorted())
 }
 
 fn ways_on_roll(
   memory: Memory,
   rescued: Rescue,
   roll: Roll,
-  hosts: Map<Text, Host>,
+  hosts: Map<Name, Host>,
   piece: Piece,
 ) -> List<Way> {
   proved require are_hosts(rescued, roll, hosts) and not piece.is_empty and not piece.is_spoiled
@@ -214,6 +228,9 @@ fn ways_on_roll(
 
       keys = piece.columns[position]
       var is_fit = keys.all(key => listed.times(key) > 0)
+
+      // This step keeps the proof quick.
+      prove is_fit == are_listed(listed, piece.rows, position)
       if is_fit and hosts.get(title) is some(host) {
         is_fit = position == host.tag_position
           and may_continue(memory, rescued.sessions[host.at], piece)

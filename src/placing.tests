@@ -9,7 +9,7 @@ fn outcomes(pages: [Content], sessions: Str) -> List<Outcome> {
   call_roll_on(pages, roll_of(sessions)).outcomes
 }
 
-fn placed(title: Str, position: Size = 0) -> Outcome { :placed(Way { title, position }) }
+fn placed(title: Name, position: Size = 0) -> Outcome { :placed(Way { title, position }) }
 
 fn empty_session(take fields: List<Field>) -> Content {
   intact(Header { generation: 2 }, Body { records: [Definition { title: "S", fields }.encode()] })

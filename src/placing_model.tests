@@ -1,6 +1,7 @@
 // Compares the placing of fragments with a slow model of its rules, on rolls that may be wrong.
 import random { Rng }
 import ./helpers { call_roll_on, intact }
+import ./names { Name }
 import ./page { Body, Content, Header }
 import ./placing { Outcome, Way }
 import ./record { Definition, Field, Label, Value }
@@ -129,7 +130,7 @@ fn World.outcome(self, at: Size) -> Outcome {
     }
   }
 
-  :placed(Way { title, position })
+  :placed(Way { title: Name(title), position })
 }
 
 fn World.really_called(self) -> RollCall {

@@ -133,7 +133,7 @@ pub fn summarize_roll(called: RollCall) -> Text {
     sources = tally.batches.map(batch => batch.source.name())
     origin = if sources.is_empty() { "" } else { ", from {sources.join(", ")}" }
     lines.push("{at + 1}. {tally.title}: {tally.weighed_count} of {tally.listed_count()}{origin}")
-    lines.append(tag_lines("   weigh again: ", tally.weigh_again))
+    lines.append(tag_lines("   weigh again: ", tally.weigh_again.map(tag => Text(tag))))
     lines.append(tag_lines("   not on the roll: ", tally.not_listed))
   }
 

@@ -1,26 +1,27 @@
 // The foreman's tally book: who crossed the scale in each session.
+import ./names { Name, name_of }
 import ./roll_lines { Fault }
 import ./tags { TagKey, key_of }
 
-// A title's lines. `tags` has each one's tag, as the roll spells it, with no spaces at its ends.
-pub type Crossings { pub readonly tags: List<Text> = [], counts: Map<TagKey, Int> = Map() }
+// A title's lines. `tags` has each one's tag, as the roll spells it.
+pub type Crossings { pub readonly tags: List<Name> = [], counts: Map<TagKey, Int> = Map() }
   claim every key: TagKey {
     (@counts.get(key) else 0) == @tags.count(tag => tags.plain(tag) == key)
   }
 
 // The titles are in the order that they first appear in the file.
-pub data Roll { titles: Map<Text, Crossings> }
+pub data Roll { titles: Map<Name, Crossings> }
 
 pub data BadLine { line: Int, why: Text }
 
 // What the lines so far have given.
-type Reader { titles: Map<Text, Crossings> = Map(), has_heading: Bool = false }
+type Reader { titles: Map<Name, Crossings> = Map(), has_heading: Bool = false }
 
 pub const heading: List<Text> = ["session", "tag"]
 
-fn Crossings.add(edit self, tag: Str) {
-  @tags.push(tag)
+fn Crossings.add(edit self, take tag: Name) {
   @counts.increment(key_of(tag))
+  @tags.push(tag)
 }
 
 // How many of the lines have a tag with this key, however they spell it.
@@ -60,7 +61,5 @@ fn Reader.add_line(edit self, cells: [Text]) {
   }
 
   if not roll_lines.is_crossing(cells) { fail Fault.not_a_crossing }
-
-  // There may be more spaces after a leading apostrophe.
-  @titles.get_or_insert(cells[0].trim(), Crossings {}).add(cells[1].trim())
+  @titles.get_or_insert(name_of(cells[0]), Crossings {}).add(name_of(cells[1]))
 }

@@ -2,6 +2,7 @@
 part proofs/roll_call
 
 import ./memory { Memory }
+import ./names { Name, name_of }
 import ./placing { Host, Outcome, Way }
 import ./record { Definition, Value }
 import ./rescue { Fragment, Rescue }
@@ -16,12 +17,12 @@ pub data Batch { source: Source, tag_position: Size, rows: List<List<Value>> }
 
 // What's known of a title on the roll. It has a definition if its session was recovered.
 pub data Tally {
-  title: Text,
+  title: Name,
   definition: Definition?,
   batches: List<Batch>,
   weighed_count: Int,
-  weigh_again: List<Text>,
-  not_listed: List<Text>,
+  weigh_again: List<Name>,
+  not_listed: List<Text>,  // These tags are only shown, so they keep the scale's spaces.
 }
 
 // `outcomes` has one for each uncertain fragment.
@@ -80,7 +81,7 @@ pub fn call(memory: Memory, rescued: Rescue, roll: Roll) -> RollCall {
   hosts = placing.find_hosts(rescued, roll)
   outcomes = placing.place(memory, rescued, roll, hosts)
   fragments = rescued.uncertain()
-  var tallies = List<Tally>(), unlisted_sessions = List<Int>()
+  var tallies = List<Tally>()
   for at in 0..roll.titles.size {
     invariant tallies.size == at and every done, tally in tallies {
       tally.title == roll.titles.key_at(done)
@@ -106,10 +107,7 @@ pub fn call(memory: Memory, rescued: Rescue, roll: Roll) -> RollCall {
     tallies.push(tally_of(title, listed, definition, batches))
   }
 
-  for at, session in rescued.sessions {
-    if not roll.titles.has(session.definition.title.trim()) { unlisted_sessions.push(at + 1) }
-  }
-
+  unlisted_sessions = placing.find_unlisted(rescued, roll).map(at => at + 1)
   RollCall { tallies, unlisted_sessions, outcomes }
 }
 
@@ -118,7 +116,7 @@ fn session_batch(rescued: Rescue, host: Host) -> Batch {
   Batch { source: :session(host.at + 1), tag_position: host.tag_position, rows }
 }
 
-fn placed_batches(fragments: [Fragment], outcomes: [Outcome], title: Str) -> List<Batch> {
+fn placed_batches(fragments: [Fragment], outcomes: [Outcome], title: Name) -> List<Batch> {
   claim has_no_source_twice(result) and has_all_fragments(outcomes, title, result)
   claim every batch in result { is_placed(fragments, outcomes, title, batch) }
 
@@ -140,7 +138,7 @@ fn placed_batches(fragments: [Fragment], outcomes: [Outcome], title: Str) -> Lis
 }
 
 fn tally_of(
-  title: Str,
+  title: Name,
   listed: Crossings,
   take definition: Definition?,
   take batches: List<Batch>,
@@ -151,13 +149,15 @@ fn tally_of(
     and result.batches == old batches
 
   weighed = batches.flat_map(batch => batch.rows.map(values => values[batch.tag_position].cell()))
-  weigh_again = tags.unweighed(listed.tags, weighed.map(tag => Text(tag.trim())))
+  weighed_names = weighed.map(tag => name_of(tag))
+  prove weighed_names == row_tags(batches)
+  weigh_again = tags.unweighed(listed.tags, weighed_names)
   Tally {
     title,
     definition,
     batches,
     weighed_count: Set.of(listed.tags).size - weigh_again.size,
     weigh_again,
-    not_listed: Set.of(weighed).keys().filter(tag => listed.times(key_of(tag.trim())) == 0),
+    not_listed: Set.of(weighed).keys().filter(tag => listed.times(key_of(name_of(tag))) == 0),
   }
 }

@@ -60,8 +60,14 @@ pub fn export(memory: Memory, rescued: Rescue) -> List<Sheet> {
 pub fn export_roll(called: RollCall) -> List<Sheet> {
   var sheets = List<Sheet>(), reweigh = spreadsheet.text_line(roll.heading)
   for at, tally in called.tallies {
-    sheets.push(Sheet { name: file_name("roll", at + 1, tally.title), text: tally_sheet(tally) })
-    for tag in tally.weigh_again { reweigh.add(spreadsheet.text_line([tally.title, tag])) }
+    sheets.push(Sheet {
+      name: file_name("roll", at + 1, Str(tally.title)),
+      text: tally_sheet(tally),
+    })
+
+    for tag in tally.weigh_again {
+      reweigh.add(spreadsheet.text_line([Text(tally.title), Text(tag)]))
+    }
   }
 
   sheets.push(Sheet { name: "reweigh.csv", text: reweigh })

@@ -9,16 +9,15 @@ test "tags match if they differ only in capitals and in zeros at the front of a 
     ("1.5", "01.05"),
     ("Ü7az", "Ü07AZ"),
   )
-  expect key_of(one) == key_of(other)
+  expect key_of(Name(one)) == key_of(Name(other))
 }
 
-expect key_of("T0-1")
-  != key_of(each("T0-10", "T-1", "T01", "TO-1", "T0 1", "T0-1.0", "T0-1 ", "T0--1"))
+expect key_of("T0-1") != key_of(each("T0-10", "T-1", "T01", "TO-1", "T0 1", "T0-1.0", "T0--1"))
 
 test "tags that differ in more than capitals and leading zeros don't match" {
   (one, other) =
     each(("0", ""), ("101", "11"), ("1001", "101"), ("ü", "Ü"), ("[", "\{"), ("@", "`"))
-  expect key_of(one) != key_of(other)
+  expect key_of(Name(one)) != key_of(Name(other))
 }
 
 // Each run of digits is read as a number, and written out again.
@@ -32,12 +31,13 @@ test "every short tag has the model's key" {
   var all: List<Text> = [""]
   for _ in 0..5 {
     all = all.flat_map(tag => "019aZ-".char_list().map(last => "{tag}{last}"))
-    for tag in all { expect (tag, key_of(tag)) == (tag, model_key(tag)) }
+    for tag in all { expect (tag, key_of(Name(tag))) == (tag, model_key(tag)) }
   }
 }
 
 fn sent_back(listed: Str, weighed: Str) -> Text {
-  unweighed(listed.words().map(tag => "{tag}"), weighed.words().map(tag => "{tag}")).join(" ")
+  left = unweighed(listed.words().map(tag => Name(tag)), weighed.words().map(tag => Name(tag)))
+  left.map(tag => Str(tag)).join(" ")
 }
 
 test "any matching row is enough, and the others go back once each, as the roll spells them" {

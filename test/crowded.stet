@@ -1,6 +1,7 @@
 // Times the whole rescue of the fullest memories, which `sample` can't make.
 import error
 import /src/memory { Memory, slot_count }
+import /src/names { Name }
 import /src/page { Body, Header, body_size }
 import /src/record { Definition, Field }
 import /src/report
@@ -87,11 +88,12 @@ fn time_spellings() {
     spellings = spellings.flat_map(start => ["{start}a", "{start}A"])
   }
 
+  listed = spellings.map(spelling => Name(spelling))
   start = Clock.monotonic()
-  left = tags.unweighed(spellings, spellings[1..])
+  left = tags.unweighed(listed, listed[1..])
   taken = Clock.monotonic() - start
   Console.print("spellings: {taken}")
-  if left != spellings[..1] {
+  if left != listed[..1] {
     fail error.other("only the spelling with no row should be left")
   }
 

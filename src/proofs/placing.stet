@@ -1,11 +1,11 @@
 // The rules for placing a fragment, in terms of rows and sessions, and what they rule out. They
-// only see a title or a tag from the scale without the spaces at its ends.
+// drop a title's and a tag's spaces for themselves, so that they'd catch a slip in `name_of`.
 part of placing
 
 // At that position, one of the rows has a tag with this key.
 spec fn has_key(rows: [List<Value>], position: Int, key: TagKey) -> Bool {
   any values in rows {
-    values.get(position) is some(value) and plain(value.cell().trim()) == key
+    values.get(position) is some(value) and plain(Name(value.cell().trim())) == key
   }
 }
 
@@ -15,7 +15,8 @@ spec fn times_listed(listed: Crossings, key: [u8]) -> Int {
 
 spec fn are_listed(listed: Crossings, rows: [List<Value>], position: Int) -> Bool {
   every values in rows {
-    values.get(position) is some(value) and times_listed(listed, plain(value.cell().trim())) > 0
+    values.get(position) is some(value)
+      and times_listed(listed, plain(Name(value.cell().trim()))) > 0
   }
 }
 
@@ -77,7 +78,7 @@ pub spec fn could_be_from(
   roll.titles.get(way.title) is some(listed)
     and are_listed(listed, rows, way.position)
     and every session in rescued.sessions {
-      if session.definition.title.trim() == way.title {
+      if session.definition.title.trim() == Str(way.title) {
         could_continue(memory, session, rows, has_first_page)
           and record.is_first_tag_field(session.definition, way.position)
           and not share_a_crossing(roll, rows, way, values_of(session), way)
@@ -98,7 +99,7 @@ pub spec fn is_only_way(
     could_be_from(memory, rescued, roll, rows, has_first_page, other) == (other == way)
   })
     and every session in rescued.sessions {
-      roll.titles.has(session.definition.title.trim())
+      roll.titles.has(Name(session.definition.title.trim()))
         or not could_continue(memory, session, rows, has_first_page)
     }
 }
@@ -168,26 +169,34 @@ pub spec fn follows_rules(
   }
 }
 
-pub spec fn is_host(rescued: Rescue, title: Text, host: Host) -> Bool {
+pub spec fn is_host(rescued: Rescue, title: Name, host: Host) -> Bool {
   rescued.sessions.get(host.at) is some(session)
-    and session.definition.title.trim() == title
+    and session.definition.title.trim() == Str(title)
     and record.is_first_tag_field(session.definition, host.tag_position)
     and every key: TagKey {
       host.keys.has(key) == has_key(values_of(session), host.tag_position, key)
     }
 }
 
-pub spec fn are_hosts(rescued: Rescue, roll: Roll, hosts: Map<Text, Host>) -> Bool {
+pub spec fn are_hosts(rescued: Rescue, roll: Roll, hosts: Map<Name, Host>) -> Bool {
   (every title, host in hosts { is_host(rescued, title, host) })
     and every at, session in rescued.sessions {
-      if roll.titles.has(session.definition.title.trim()) {
-        hosts.get(session.definition.title.trim())?.at == at
+      if roll.titles.has(Name(session.definition.title.trim())) {
+        hosts.get(Name(session.definition.title.trim()))?.at == at
       }
     }
 }
 
+pub spec fn are_unlisted(rescued: Rescue, roll: Roll, places: [Size]) -> Bool {
+  (every at in places { at < rescued.sessions.size }) and every at, session in rescued.sessions {
+    places.has(at) == not roll.titles.has(Name(session.definition.title.trim()))
+  }
+}
+
 spec fn times_weighed(rows: [List<Value>], position: Int, key: TagKey) -> Int {
-  rows.count(values => values.get(position) is some(value) and plain(value.cell().trim()) == key)
+  rows.count(
+    values => values.get(position) is some(value) and plain(Name(value.cell().trim())) == key
+  )
 }
 
 // Suppose that a fragment was really weighed under `truth`, so that it's a later part of any
@@ -209,7 +218,7 @@ pub proof fn true_roll_never_misleads(
   }
 
   require every session in rescued.sessions {
-    if session.definition.title.trim() == truth.title {
+    if session.definition.title.trim() == Str(truth.title) {
       could_continue(memory, session, rows, starts_session(memory, fragment))
         and record.is_first_tag_field(session.definition, truth.position)
         and every key: TagKey {

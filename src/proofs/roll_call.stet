@@ -1,5 +1,5 @@
 // What makes a title's tally right. These rules drop a title's and a tag's spaces for themselves,
-// so that they'd catch code that didn't.
+// so that they'd catch a slip in `name_of`.
 part of roll_call
 
 // The batch is all the rows of the session with that title, or of a fragment that can only be from
@@ -9,12 +9,12 @@ spec fn belongs(
   rescued: Rescue,
   roll: Roll,
   fragments: [Fragment],
-  title: Text,
+  title: Name,
   batch: Batch,
 ) -> Bool {
   match batch.source {
     :session(number) => rescued.sessions.get(number - 1) is some(session)
-      and session.definition.title.trim() == title
+      and session.definition.title.trim() == Str(title)
       and record.is_first_tag_field(session.definition, batch.tag_position)
       and batch.rows == placing.values_of(session)
     :fragment(number) => fragments.get(number - 1) is some(fragment)
@@ -26,16 +26,16 @@ spec fn belongs(
 }
 
 // The tag of each row, as the scale spells it, but without the spaces at its ends.
-spec fn row_tags(batches: [Batch]) -> [Text] {
+spec fn row_tags(batches: [Batch]) -> [Name] {
   cells = batches.flat_map(
     batch => batch.rows.map(values => values.get(batch.tag_position)?.cell() else "")
   )
-  cells.map(cell => Text(cell.trim()))
+  cells.map(cell => Name(cell.trim()))
 }
 
 // Each listed animal has a row or is to be weighed again, and never both.
 spec fn answers_for_all(tally: Tally, listed: Crossings) -> Bool {
-  every tag: Text {
+  every tag: Name {
     tally.weigh_again.has(tag)
       == (listed.tags.has(tag) and not tags.has_weighing(listed.tags, row_tags(tally.batches), tag))
   }
@@ -44,13 +44,13 @@ spec fn answers_for_all(tally: Tally, listed: Crossings) -> Bool {
 spec fn has_all_sources(rescued: Rescue, outcomes: [Outcome], tally: Tally) -> Bool {
   has_all_fragments(outcomes, tally.title, tally.batches)
     and every at, session in rescued.sessions {
-      if session.definition.title.trim() == tally.title {
+      if session.definition.title.trim() == Str(tally.title) {
         tally.definition == session.definition and tally.batches.first()?.source == :session(at + 1)
       }
     }
 }
 
-spec fn has_all_fragments(outcomes: [Outcome], title: Str, batches: [Batch]) -> Bool {
+spec fn has_all_fragments(outcomes: [Outcome], title: Name, batches: [Batch]) -> Bool {
   every at, outcome in outcomes {
     if outcome is :placed(way) and way.title == title {
       any batch in batches { batch.source == :fragment(at + 1) }
@@ -64,7 +64,7 @@ spec fn has_no_source_twice(batches: [Batch]) -> Bool {
   }
 }
 
-spec fn is_placed(fragments: [Fragment], outcomes: [Outcome], title: Str, batch: Batch) -> Bool {
+spec fn is_placed(fragments: [Fragment], outcomes: [Outcome], title: Name, batch: Batch) -> Bool {
   batch.source is :fragment(number)
     and outcomes.get(number - 1) is some(:placed(way))
     and way.title == title

@@ -30,46 +30,46 @@ spec fn plain_form(tag: [u8], count: Int) -> [u8] {
 }
 
 // Two tags match just if this is the same for both.
-pub spec fn plain(tag: Str) -> [u8] { plain_form(tag.bytes, tag.size) }
+pub spec fn plain(tag: Name) -> [u8] { plain_form(Str(tag).bytes, Str(tag).size) }
 
-spec fn form(tag: Str, leeway: Leeway) -> [u8] {
+spec fn form(tag: Name, leeway: Leeway) -> [u8] {
   match leeway {
-    :nothing => tag.bytes
-    :capitals => tag.bytes.map(small)
+    :nothing => Str(tag).bytes
+    :capitals => Str(tag).bytes.map(small)
     :capitals_and_zeros => plain(tag)
   }
 }
 
-spec fn outnumbers_others(listed: [Text], weighed: [Text], tag: Text, leeway: Leeway) -> Bool {
+spec fn outnumbers_others(listed: [Name], weighed: [Name], tag: Name, leeway: Leeway) -> Bool {
   weighed.count(row => form(row, leeway) == form(tag, leeway))
     > listed.count(line => line != tag and form(line, leeway) == form(tag, leeway))
 }
 
 // More rows are like the tag than can be put down to the lines that are like it, but spelled in
 // another way. Usually there are no such lines, and any matching row is enough.
-pub spec fn has_weighing(listed: [Text], weighed: [Text], tag: Text) -> Bool {
+pub spec fn has_weighing(listed: [Name], weighed: [Name], tag: Name) -> Bool {
   any leeway in Leeway.all { outnumbers_others(listed, weighed, tag, leeway) }
 }
 
 // Unless its title also lists it in another spelling, an animal is sent back just if no row
 // matches.
-pub proof fn typing_sends_nobody_back(listed: [Text], weighed: [Text], tag: Text) {
+pub proof fn typing_sends_nobody_back(listed: [Name], weighed: [Name], tag: Name) {
   require every line in listed { line == tag or plain(line) != plain(tag) }
   claim has_weighing(listed, weighed, tag) == any row in weighed { plain(row) == plain(tag) }
 
-  prove every other: Text {
+  prove every other: Name {
     if form(other, :capitals) == form(tag, :capitals) { plain(other) == plain(tag) }
   } by {
     if form(other, :capitals) == form(tag, :capitals) {
-      capitals_never_count(other.bytes, tag.bytes, tag.size)
+      capitals_never_count(Str(other).bytes, Str(tag).bytes, Str(tag).size)
     }
   }
 }
 
 // If the roll lists each crossing as the scale spelled it, an animal has a weighing just if a row
 // is its own, whatever other animals have tags that match.
-pub proof fn no_row_answers_for_another(listed: [Text], weighed: [Text], tag: Text) {
-  require every spelling: Text { weighed.count_of(spelling) <= listed.count_of(spelling) }
+pub proof fn no_row_answers_for_another(listed: [Name], weighed: [Name], tag: Name) {
+  require every spelling: Name { weighed.count_of(spelling) <= listed.count_of(spelling) }
   claim has_weighing(listed, weighed, tag) == weighed.has(tag)
 
   prove every leeway in Leeway.all {
@@ -79,9 +79,9 @@ pub proof fn no_row_answers_for_another(listed: [Text], weighed: [Text], tag: Te
   }
 }
 
-proof fn own_and_other_lines(listed: [Text], leeway: Leeway, tag: Text) {
+proof fn own_and_other_lines(listed: [Name], leeway: Leeway, tag: Name) {
   claim listed.count(line => form(line, leeway) == form(tag, leeway))
-    == listed.count(line => form(line, :nothing) == tag.bytes)
+    == listed.count(line => form(line, :nothing) == Str(tag).bytes)
       + listed.count(line => line != tag and form(line, leeway) == form(tag, leeway))
 
   if listed.size > 0 { own_and_other_lines(listed[..listed.size - 1], leeway, tag) }
@@ -96,8 +96,8 @@ proof fn capitals_never_count(one: [u8], other: [u8], count: Int) {
 }
 
 // Each row is paired off with a line that has its spelling.
-proof fn others_are_covered(listed: [Text], weighed: [Text], tag: Text, leeway: Leeway) {
-  require every spelling: Text { weighed.count_of(spelling) <= listed.count_of(spelling) }
+proof fn others_are_covered(listed: [Name], weighed: [Name], tag: Name, leeway: Leeway) {
+  require every spelling: Name { weighed.count_of(spelling) <= listed.count_of(spelling) }
   require not weighed.has(tag)
   claim not outnumbers_others(listed, weighed, tag, leeway)
 
