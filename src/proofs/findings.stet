@@ -77,6 +77,7 @@ proof fn finds_first_record(found: [Finding], at: Int) {
   claim found[at] is :record(first)
     and found.filter_map(finding => finding.whole_record()).first() == first
 
+  // Nothing before the record gives one, and what follows it comes too late to be first.
   prove found == found[..at] + [found[at]] + found[at + 1..]
 }
 
