@@ -27,7 +27,7 @@ These are the ones that neither SPEC.md nor README.md gives.
 - A session is closed if its last recovered page has the scale's closing mark, even if it has lost records.
 - Sessions are numbered in the order of their titles, and then of their first pages.
 - Pages that link in a loop are each a fragment of their own.
-- In a short dump, a current fragment that doesn't begin a session has the reason "the dump is short, so no join is certain". One that does has the same reason as in any dump.
+- In a short dump, a current fragment that isn't a first page has the reason "the dump is short, so no join is certain". First pages have the same reasons as in any dump.
 
 ### Reading a roll
 - A roll is UTF-8, with or without a byte-order mark.
